@@ -9,6 +9,9 @@ pub const row_size = 6
 pub const pit_count = 12
 pub const seed_count = 48
 
+// The house rule for endless games: this many moves in a row with no capture end the game.
+pub const quiet_limit = 60
+
 pub type Pit = Int where 0 <= it < pit_count
 
 // A pit's place in its row, counted from its owner's left.
@@ -61,4 +64,85 @@ pub fn capture(edit pits: Pits, last: Pit, victim: Player) -> Int {
 
   for pit in first..last + 1 { pits[pit] = 0 }
   seeds
+}
+
+pub type Refusal = game_over | no_such_pit | not_your_pit | empty_pit | must_feed
+
+// Why a game ended: a player captured more than half of the seeds, a player with no seeds couldn't
+// be fed, or nobody captured for `quiet_limit` moves.
+pub type Ending = majority | starved | endless
+
+pub type Board {
+  pub readonly pits: Pits,
+  // The seeds that each player has won, the child's first.
+  pub readonly stores: [u8; 2],
+  pub readonly turn: Player,
+  // How many moves have been played since the last capture.
+  pub readonly quiet_moves: u8,
+  pub readonly ending: Ending?,
+}
+
+pub fn Board.new(first: Player) -> Board {
+  Board { pits: [4; pit_count], stores: [0, 0], turn: first, quiet_moves: 0, ending: none }
+}
+
+pub fn Board.store(self, player: Player) -> Int { @stores[Int(player)] }
+
+pub fn Board.is_over(self) -> Bool { @ending is not none }
+
+pub fn Board.is_won_by(self, player: Player) -> Bool {
+  @is_over() and @store(player) > @store(player.other())
+}
+
+// Returns which of the mover's pits may be played.
+pub fn Board.legal_columns(self) -> [Bool; row_size] { playable(@pits, @turn) }
+
+pub fn Board.is_legal(self, column: Column) -> Bool { @legal_columns()[column] }
+
+// Returns why the player to move may not play `pit`, or none if they may.
+pub fn Board.refusal(self, pit: Int) -> Refusal? {
+  if @is_over() { return :game_over }
+  if not 0 <= pit < pit_count { return :no_such_pit }
+  if owner(pit) != @turn { return :not_your_pit }
+  if @pits[pit] == 0 { return :empty_pit }
+  if @is_legal(pit % row_size) { none } else { :must_feed }
+}
+
+// Returns the board after a legal move. If that ends the game, each player keeps what's left in
+// their own row.
+pub fn Board.after(self, column: Column) -> Board {
+  var pits = @pits, stores = @stores
+  from = @turn.pit(column)
+  turn = @turn.other()
+  sow(edit pits, from)
+  captured = capture(edit pits, landing(from, @pits[from] - 1), turn)
+  stores[Int(@turn)] += u8(captured)
+  quiet_moves: u8 = if captured > 0 { 0 } else { @quiet_moves + 1 }
+
+  ending = find_ending(pits, stores, turn, quiet_moves)
+  if ending is not none {
+    stores[Int(Player.child)] += u8(row_seeds(pits, :child))
+    stores[Int(Player.toy)] += u8(row_seeds(pits, :toy))
+    pits = [0; pit_count]
+  }
+
+  Board { pits, stores, turn, quiet_moves, ending }
+}
+
+// Any pit that has seeds may be played, except that when the other row is empty, they have to
+// reach it.
+fn playable(pits: Pits, player: Player) -> [Bool; row_size] {
+  must_feed = row_seeds(pits, player.other()) == 0
+  var columns = [false; row_size]
+  for column in 0..row_size {
+    columns[column] = pits[player.pit(column)] >= if must_feed { row_size - column } else { 1 }
+  }
+
+  columns
+}
+
+fn find_ending(pits: Pits, stores: [u8; 2], turn: Player, quiet_moves: u8) -> Ending? {
+  if max(stores[0], stores[1]) > seed_count / 2 { return :majority }
+  if not playable(pits, turn).has(true) { return :starved }
+  if quiet_moves >= quiet_limit { :endless } else { none }
 }

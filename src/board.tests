@@ -1,3 +1,5 @@
+import random
+
 fn sown(take pits: Pits, from: Pit) -> Pits {
   sow(edit pits, from)
   pits
@@ -30,4 +32,122 @@ test "a grand slam captures nothing" {
   var pits: Pits = [2, 3, 0, 0, 0, 0, 1, 0, 0, 0, 0, 0]
   expect capture(edit pits, 1, :child) == 0
   expect pits == [2, 3, 0, 0, 0, 0, 1, 0, 0, 0, 0, 0]
+}
+
+// Sets up a game in progress. The toy's store has the seeds that are nowhere else.
+pub fn set_up(pits: Pits, child_store: u8, turn: Player, quiet_moves: u8 = 0) -> Board {
+  toy_store = seed_count - child_store - row_seeds(pits, :child) - row_seeds(pits, :toy)
+  Board { pits, stores: [child_store, u8(toy_store)], turn, quiet_moves, ending: none }
+}
+
+pub fn legal_moves(board: Board) -> List<Column> {
+  var moves = List<Column>()
+  for column in 0..row_size {
+    if board.is_legal(column) { moves.push(column) }
+  }
+
+  moves
+}
+
+pub fn random_move(board: Board, edit rng: random.Rng) -> Column {
+  rng.choice(legal_moves(board)) else panic("a game that isn't over has a legal move")
+}
+
+test "a pit is refused with the reason" {
+  board = set_up([1, 0, 4, 0, 1, 1, 0, 0, 0, 0, 0, 0], 20, :child)
+  expect board.refusal(each(-1, 12, Int.min_value(), Int.max_value())) == :no_such_pit
+  expect board.refusal(6) == :not_your_pit
+  expect board.refusal(1) == :empty_pit
+  expect board.refusal(0) == :must_feed and board.refusal(4) == :must_feed
+  expect board.refusal(2) is none and board.refusal(5) is none
+}
+
+test "the toy has to feed the child too" {
+  expect legal_moves(set_up([0, 0, 0, 0, 0, 0, 5, 5, 3, 0, 2, 0], 15, :toy)) == [1, 4]
+}
+
+test "a player who can't feed the other keeps what's left" {
+  board = set_up([0, 0, 0, 0, 0, 1, 0, 2, 1, 0, 0, 0], 22, :child).after(5)
+  expect board.ending == :starved and board.stores == [22, 26] and board.is_won_by(:toy)
+  expect board.refusal(6) == :game_over and legal_moves(board).is_empty()
+}
+
+test "a 25th seed wins, and a 24th doesn't" {
+  pits: Pits = [3, 0, 0, 0, 0, 1, 1, 0, 0, 0, 0, 9]
+  won = set_up(pits, 23, :child).after(5)
+  expect won.ending == :majority and won.stores == [28, 20] and won.is_won_by(:child)
+  expect not set_up(pits, 22, :child).after(5).is_over()
+}
+
+test "two seeds that chase each other end in a draw, on the 60th move" {
+  var board = set_up([0, 0, 0, 0, 0, 1, 0, 0, 0, 0, 0, 1], 23, :child), moves = 0
+  while not board.is_over() {
+    board = board.after(legal_moves(board)[0])
+    moves += 1
+  }
+
+  expect moves == 60 and board.ending == :endless and board.stores == [24, 24]
+  expect not board.is_won_by(each(Player.all))
+}
+
+test "a capture on the 60th move keeps the game going" {
+  board = set_up([3, 0, 0, 0, 0, 1, 1, 0, 0, 0, 0, 9], 15, :child, 59)
+  expect board.after(5).quiet_moves == 0 and not board.after(5).is_over()
+  expect board.after(0).ending == :endless
+}
+
+// The rules as a rule book words them, with the board turned so that the mover's row comes first.
+data Model { pits: List<Int>, mine: Int = 0, theirs: Int = 0, quiet: Int = 0 }
+
+// Returns the model as the next player sees it, or none if the move isn't allowed.
+fn Model.play(self, from: Int) -> Model? {
+  var pits = copy @pits, at = from, hand = @pits[from]
+  if hand == 0 { return none }
+  pits[from] = 0
+  while hand > 0 {
+    at = (at + 1) % 12
+    if at == from { continue }
+    pits[at] += 1
+    hand -= 1
+  }
+
+  if pits[6..].sum() == 0 { return none }
+
+  var rest = copy pits
+  while at >= 6 and (rest[at] == 2 or rest[at] == 3) {
+    rest[at] = 0
+    at -= 1
+  }
+
+  if rest[6..].sum() == 0 { rest = pits }
+  won = @pits.sum() - rest.sum()
+  quiet = if won > 0 { 0 } else { @quiet + 1 }
+  Model { pits: rest[6..] + rest[..6], mine: @theirs, theirs: @mine + won, quiet }
+}
+
+fn Model.is_over(self) -> Bool {
+  @theirs >= 25 or @quiet == 60 or [0, 1, 2, 3, 4, 5].all(from => @play(from) is none)
+}
+
+test "random games follow the rule book" (seed: u32, first: Player) {
+  var rng = random.new(seed), board = Board.new(first), model = Model { pits: List.filled(12, 4) }
+  while not model.is_over() {
+    expect not board.is_over()
+    expect board.store(board.turn) == model.mine and board.store(board.turn.other()) == model.theirs
+    for pit in 0..12 {
+      expect board.pits[(board.turn.pit(0) + pit) % 12] == model.pits[pit]
+    }
+
+    for column in 0..6 {
+      expect board.is_legal(column) == (model.play(column) is not none)
+    }
+
+    column = random_move(board, edit rng)
+    board = board.after(column)
+    model = model.play(column) else panic("the move was legal")
+  }
+
+  expect board.is_over()
+  expect board.store(board.turn) == model.mine + model.pits[..6].sum()
+  expect board.store(board.turn.other()) == model.theirs + model.pits[6..].sum()
 }
