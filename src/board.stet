@@ -5,6 +5,8 @@
 //     toy     11 10  9  8  7  6
 //     child    0  1  2  3  4  5
 
+must not panic
+
 pub const row_size = 6
 pub const pit_count = 12
 pub const seed_count = 48
@@ -36,13 +38,35 @@ pub fn owner(pit: Pit) -> Player {
 // that it started from, so a lap has 11 pits.
 pub fn landing(from: Pit, seed: u8) -> Pit { (from + 1 + seed % (pit_count - 1)) % pit_count }
 
+// How many of a handful of seeds from `from` another pit gets: one for each full lap, and one more
+// if the last lap reaches it.
+pub spec fn share(from: Int, seeds: Int, pit: Int) -> Int {
+  distance = if pit > from { pit - from } else { pit + 12 - from }
+  (seeds + 11 - distance) / 11
+}
+
 // Empties a pit, and drops its seeds one by one into the pits that follow.
 pub fn sow(edit pits: Pits, from: Pit) {
+  proved require pits.sum() <= seed_count
+  claim pits.sum() == (old pits).sum()
+  claim every pit in 0..pit_count {
+    pits[pit] == if pit == from { 0 } else { old pits[pit] + share(from, old pits[from], pit) }
+  }
+
   seeds = replace(edit pits[from], 0)
-  for seed in 0..seeds { pits[landing(from, u8(seed))] += 1 }
+  for seed in 0..seeds {
+    invariant pits.sum() + seeds - seed == (old pits).sum()
+    invariant every pit in 0..pit_count {
+      pits[pit] == if pit == from { 0 } else { old pits[pit] + share(from, seed, pit) }
+    }
+
+    pits[landing(from, u8(seed))] += 1
+  }
 }
 
 pub fn row_seeds(pits: Pits, player: Player) -> Int {
+  claim result == if player == :child { pits[..6].sum() } else { pits[6..].sum() }
+
   var seeds = 0
   for column in 0..row_size { seeds += pits[player.pit(column)] }
   seeds
@@ -51,6 +75,14 @@ pub fn row_seeds(pits: Pits, player: Player) -> Int {
 // Takes what's captured from `victim` by a sowing that ended in `last`, and returns how many seeds
 // that is. It's the unbroken run of twos and threes in the victim's row that ends there.
 pub fn capture(edit pits: Pits, last: Pit, victim: Player) -> Int {
+  claim result >= 0 and pits.sum() + result == (old pits).sum()
+  claim every pit in 0..pit_count {
+    pits[pit] == old pits[pit]
+      or (pits[pit] == 0 and owner(pit) == victim and old pits[pit] is 2 | 3)
+  }
+
+  claim if row_seeds(old pits, victim) > 0 { row_seeds(pits, victim) > 0 }
+
   if owner(last) != victim { return 0 }
 
   var first: Int = last + 1, seeds = 0
@@ -81,6 +113,11 @@ pub type Board {
   pub readonly quiet_moves: u8,
   pub readonly ending: Ending?,
 }
+  // No seed appears or vanishes.
+  claim @pits.sum() + @stores[0] + @stores[1] == seed_count
+  // Nobody is ever stuck without a move.
+  claim @ending is not none or playable(@pits, @turn).has(true)
+  claim if @ending is none { @quiet_moves < quiet_limit } else { @pits.sum() == 0 }
 
 pub fn Board.new(first: Player) -> Board {
   Board { pits: [4; pit_count], stores: [0, 0], turn: first, quiet_moves: 0, ending: none }
@@ -99,8 +136,25 @@ pub fn Board.legal_columns(self) -> [Bool; row_size] { playable(@pits, @turn) }
 
 pub fn Board.is_legal(self, column: Column) -> Bool { @legal_columns()[column] }
 
+// The rule book's version: a move is from one of the mover's own pits that has seeds, and once
+// they're sown, the other player has some.
+pub spec fn Board.allows(self, pit: Int) -> Bool {
+  (own_row, other_row) = if @turn == :child { (0, 6) } else { (6, 0) }
+  not @is_over()
+    and own_row <= pit < own_row + 6
+    and @pits[pit] > 0
+    and any fed in other_row..other_row + 6 { @pits[fed] + share(pit, @pits[pit], fed) > 0 }
+}
+
+// The most moves that the game can still take.
+pub spec fn Board.moves_left(self) -> Int {
+  if @is_over() { 0 } else { @pits.sum() * quiet_limit + quiet_limit - @quiet_moves }
+}
+
 // Returns why the player to move may not play `pit`, or none if they may.
 pub fn Board.refusal(self, pit: Int) -> Refusal? {
+  claim (result is none) == @allows(pit)
+
   if @is_over() { return :game_over }
   if not 0 <= pit < pit_count { return :no_such_pit }
   if owner(pit) != @turn { return :not_your_pit }
@@ -111,6 +165,15 @@ pub fn Board.refusal(self, pit: Int) -> Refusal? {
 // Returns the board after a legal move. If that ends the game, each player keeps what's left in
 // their own row.
 pub fn Board.after(self, column: Column) -> Board {
+  proved require @is_legal(column)
+  claim result.turn == @turn.other()
+
+  // Every game ends.
+  claim 0 <= result.moves_left() < @moves_left()
+
+  // The other player is never left with an empty row, even by a game's last move.
+  claim row_seeds(result.pits, result.turn) + result.store(result.turn) > @store(result.turn)
+
   var pits = @pits, stores = @stores
   from = @turn.pit(column)
   turn = @turn.other()
