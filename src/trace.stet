@@ -1,0 +1,104 @@
+// Describes a move seed by seed, for the lights.
+
+import ./board { Board, Column, Pits, Player, capture, landing, pit_count, seed_count, sow }
+
+must not panic
+
+// A move, in the order that the lights should show it.
+pub data Move {
+  player: Player,
+  // The pit that's emptied.
+  from: u8,
+  // How many seeds it held.
+  seeds: u8,
+  // The pit that each of those seeds lands in, and then zeros. A seed travels through the pits of
+  // the seeds before it.
+  path: [u8; seed_count],
+  // The seeds that go from each pit to the mover's store.
+  captured: Pits,
+  // If the move ends the game, the seeds that go from each pit to the store of the pit's owner.
+  swept: Pits,
+}
+
+// Returns the pit that gets a seed after `pit` does, in a sowing that began at `from`.
+pub spec fn next_pit(pit: Int, from: Int) -> Int {
+  if (pit + 1) % 12 == from { (pit + 2) % 12 } else { (pit + 1) % 12 }
+}
+
+// Says that lights which show `before`, and follow the move, end up showing `after`.
+pub spec fn Move.leads(self, before: Board, after: Board) -> Bool {
+  @player == before.turn
+    and @from < 12
+    and @seeds == before.pits[@from]
+    and @seeds <= 48
+    and every seed in 0..@seeds {
+      @path[seed] == next_pit(if seed == 0 { @from } else { @path[seed - 1] }, @from)
+    }
+    and every pit in 0..12 {
+      after.pits[pit] + @captured[pit] + @swept[pit]
+        == (if pit == @from { 0 } else { before.pits[pit] })
+          + @path[..@seeds].count(at => at == pit)
+    }
+    and after.stores[0] - before.stores[0]
+      == @swept[..6].sum() + (if @player == :child { @captured.sum() } else { 0 })
+    and after.stores[1] - before.stores[1]
+      == @swept[6..].sum() + (if @player == :toy { @captured.sum() } else { 0 })
+}
+
+pub fn Move.of(before: Board, column: Column) -> Move {
+  proved require before.is_legal(column)
+  claim result.from == before.turn.pit(column)
+  claim result.leads(before, before.after(column))
+
+  from = before.turn.pit(column)
+  seeds = before.pits[from]
+
+  var sown = before.pits
+  sow(edit sown, from)
+  var left = sown
+  _ = capture(edit left, landing(from, seeds - 1), before.turn.other())
+
+  Move {
+    player: before.turn,
+    from: u8(from),
+    seeds,
+    path: path_of(from, seeds),
+    captured: difference(sown, left),
+    swept: if before.after(column).is_over() { left } else { [0; pit_count] },
+  }
+}
+
+fn path_of(from: board.Pit, seeds: u8) -> [u8; seed_count] {
+  proved require seeds <= seed_count
+  claim every seed in 0..seeds {
+    result[seed] == next_pit(if seed == 0 { from } else { result[seed - 1] }, from)
+  }
+
+  claim every pit in 0..pit_count {
+    result[..seeds].count(at => at == pit)
+      == if pit == from { 0 } else { board.share(from, seeds, pit) }
+  }
+
+  var path = [u8(0); seed_count]
+  for seed in 0..seeds {
+    invariant every earlier in 0..seed { path[earlier] == landing(from, u8(earlier)) }
+    invariant every pit in 0..pit_count {
+      path[..seed].count(at => at == pit)
+        == if pit == from { 0 } else { board.share(from, seed, pit) }
+    }
+
+    path[seed] = u8(landing(from, u8(seed)))
+  }
+
+  path
+}
+
+fn difference(more: Pits, fewer: Pits) -> Pits {
+  proved require every pit in 0..pit_count { more[pit] >= fewer[pit] }
+  claim every pit in 0..pit_count { result[pit] == more[pit] - fewer[pit] }
+  claim result.sum() == more.sum() - fewer.sum()
+
+  var pits = more
+  for pit in 0..pit_count { pits[pit] -= fewer[pit] }
+  pits
+}
