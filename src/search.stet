@@ -1,0 +1,146 @@
+// An alpha-beta search that looks one move deeper on each pass, and can pause after any step. It
+// keeps the line of play that it's exploring in an array, where a recursive one would use the
+// stack.
+
+import ./board { Board, Column, landing, owner, row_size }
+import ./score { Eye, Score, score, win }
+
+// The most moves that a search can look ahead, counting both players'.
+pub const deepest = 32
+
+pub type Depth = u8 where it <= deepest
+
+// How hard to think. A search always looks `min_depth` moves ahead. It then goes on until it has
+// looked `max_depth` ahead, or has taken `allowance` steps in all.
+pub data Plan { min_depth: Depth, max_depth: Depth, allowance: u32, eye: Eye }
+
+// A board on the line that's being explored. Its scores are for the player whose turn it is.
+data Frame {
+  board: Board,
+  untried: [Bool; row_size],
+  // The move that was tried last.
+  trying: u8,
+  // The move that last raised `alpha` at this depth, on this board or an earlier one. What was good
+  // there is often good here, so it's tried first.
+  favorite: u8,
+  // The mover can already get this score.
+  alpha: Score,
+  // The other player won't come here if the mover can get this score.
+  beta: Score,
+}
+
+pub type Search {
+  plan: Plan,
+  // The line runs from `frames[0]` to `frames[top]`.
+  frames: [Frame; deepest],
+  top: u8,
+  // The depth of the last pass that was finished.
+  pub readonly searched: Depth,
+  // The steps that are left of the plan's allowance.
+  steps_left: u32,
+}
+
+pub fn Search.new(board: Board, plan: Plan) -> Search {
+  untried = board.legal_columns()
+  first = untried.find(true) else panic("a game that isn't over has a legal move")
+  root = Frame { board, untried, trying: 0, favorite: u8(first), alpha: -win, beta: win }
+  Search { plan, frames: [root; deepest], top: 0, searched: 0, steps_left: plan.allowance }
+}
+
+// Returns the best move so far. Each pass tries it first, and only replaces it with one that scores
+// more, so a pass that's cut short still counts. If a pass finds that every move loses, this stays
+// the one that holds out longest.
+pub fn Search.best(self) -> Column { @frames[0].favorite }
+
+// Says whether `best` forces a win, within `searched + 1` moves.
+pub fn Search.has_seen_win(self) -> Bool { @frames[0].alpha == win }
+
+// Says whether `best` is fit to play.
+pub fn Search.has_move(self) -> Bool { @has_seen_win() or @searched >= @plan.min_depth }
+
+pub fn Search.is_done(self) -> Bool {
+  @has_seen_win() or (@has_move() and (@searched >= @plan.max_depth or @steps_left == 0))
+}
+
+// Takes `budget` steps, or fewer if that finishes the search. Returns how many it took.
+pub fn Search.run(edit self, budget: u32) -> u32 {
+  var steps: u32 = 0
+  while steps < budget and not @is_done() {
+    @step()
+    steps += 1
+  }
+
+  steps
+}
+
+// Tries one move, takes one back, or ends a pass.
+fn Search.step(edit self) {
+  if @steps_left > 0 { @steps_left -= 1 }
+
+  if @frames[@top].next_column() is some(column) {
+    @try_move(column)
+  } else if @top > 0 {
+    reply = @frames[@top].alpha
+    @top -= 1
+    @frames[@top].record(-reply)
+  } else {
+    @end_pass()
+  }
+}
+
+fn Search.try_move(edit self, column: Column) {
+  edit frame = @frames[@top]
+  frame.untried[column] = false
+  frame.trying = u8(column)
+  board = frame.board.after(column)
+  if board.is_over() or @top == @searched {
+    frame.record(-score(board, @plan.eye))
+  } else {
+    (alpha, beta) = (-frame.beta, -frame.alpha)
+    @top += 1
+    @frames[@top].open(board, alpha, beta)
+  }
+}
+
+fn Search.end_pass(edit self) {
+  @searched += 1
+
+  // Looking further can't save a game that's lost.
+  if @frames[0].alpha == -win { @plan.max_depth = @searched }
+  @frames[0].untried = @frames[0].board.legal_columns()
+  @frames[0].alpha = -win
+}
+
+fn Frame.open(edit self, board: Board, alpha: Score, beta: Score) {
+  self = Frame { ..self, board, untried: board.legal_columns(), alpha, beta }
+}
+
+// Notes the score of the move that was being tried.
+fn Frame.record(edit self, score: Score) {
+  if score > @alpha { (@alpha, @favorite) = (score, @trying) }
+}
+
+// Returns the move to try next, or none if no other could matter. The sooner the best move comes,
+// the more of the search is pruned.
+fn Frame.next_column(self) -> Column? {
+  if @alpha >= @beta { return none }
+  if @untried[@favorite] { return @favorite }
+
+  // Next come captures, and then the smallest pits, which keep the most seeds at home.
+  var smallest: Column? = none, fewest = u8.max_value()
+  for column in reverse 0..row_size {
+    if not @untried[column] { continue }
+    if may_capture(@board, column) { return column }
+    seeds = @board.pits[@board.turn.pit(column)]
+    if seeds <= fewest { (smallest, fewest) = (column, seeds) }
+  }
+
+  smallest
+}
+
+// This is only a guess, which doesn't count laps or grand slams.
+fn may_capture(board: Board, column: Column) -> Bool {
+  from = board.turn.pit(column)
+  last = landing(from, board.pits[from] - 1)
+  owner(last) != board.turn and board.pits[last] is 1 | 2
+}

@@ -1,0 +1,83 @@
+import random
+import ./board { legal_moves, random_move, set_up }
+
+// Plays a random game, and returns the board from `moves_back` moves before its last.
+pub fn board_near_end(seed: u32, moves_back: Int) -> Board {
+  var rng = random.new(seed), boards = List<Board>(), board = Board.new(:child)
+  while not board.is_over() {
+    boards.push(board)
+    board = board.after(random_move(board, edit rng))
+  }
+
+  boards[max(boards.size - 1 - moves_back, 0)]
+}
+
+// The plain version, which prunes nothing and never pauses.
+pub fn minimax(board: Board, depth: Int, eye: Eye) -> Int {
+  if depth == 0 or board.is_over() { return score(board, eye) }
+  scores = legal_moves(board).map(column => -minimax(board.after(column), depth - 1, eye))
+  scores.max() else panic("a game that isn't over has a legal move")
+}
+
+const clear = Eye { blur: 0, luck: 0 }
+
+fn to_depth(board: Board, depth: Depth, eye: Eye = clear) -> Search {
+  var search = Search.new(board, Plan { min_depth: depth, max_depth: depth, allowance: 0, eye })
+  _ = search.run(u32.max_value())
+  search
+}
+
+type Shallow = u8 where 1 <= it <= 5
+
+test "the search picks a move that minimax ranks first" (
+  seed: u32,
+  back: u8,
+  depth: Shallow,
+  eye: Eye,
+) {
+  board = board_near_end(seed, back % 64)
+  search = to_depth(board, depth, eye)
+  best_score = minimax(board, depth, eye)
+  expect search.is_done() and board.is_legal(search.best())
+  expect -minimax(board.after(search.best()), depth - 1, eye) == best_score
+  expect search.has_seen_win() == (best_score == win)
+}
+
+test "any slicing leaves the search as one slice does" (seed: u32, back: u8, slices: List<u8>) {
+  plan = Plan { min_depth: 2, max_depth: 6, allowance: 900, eye: clear }
+  var sliced = Search.new(board_near_end(seed, back), plan), whole = copy sliced, steps = 0
+  for budget in slices {
+    taken = sliced.run(budget)
+    expect taken == budget or (taken < budget and sliced.is_done())
+    steps += taken
+  }
+
+  expect whole.run(u32(slices.sum(budget => Int(budget)))) == steps
+  expect sliced == whole
+}
+
+test "the search stops at its allowance, but not before its least depth" {
+  plan = Plan { min_depth: 2, max_depth: deepest, allowance: 5000, eye: clear }
+  var search = Search.new(Board.new(:toy), plan)
+  expect search.run(0) == 0 and not search.has_move()
+  expect search.run(9000) == 5000 and search.is_done() and search.run(1) == 0
+
+  search = Search.new(Board.new(:toy), Plan { ..plan, allowance: 1 })
+  expect search.run(9000) > 1 and search.searched == 2
+}
+
+test "the search can reach its greatest depth" {
+  search = to_depth(set_up([1, 0, 0, 0, 0, 0, 1, 0, 0, 0, 0, 0], 23, :toy), deepest)
+  expect search.searched == deepest and search.best() == 0
+}
+
+test "a win is the quickest one, and a loss is the slowest" (seed: u32, back: Shallow) {
+  board = board_near_end(seed, back)
+  search = to_depth(board, 5)
+  for depth in 1..=5 {
+    best_score = minimax(board, depth, clear)
+    chosen_score = -minimax(board.after(search.best()), depth - 1, clear)
+    if best_score == win { expect chosen_score == win }
+    if chosen_score == -win { expect best_score == -win }
+  }
+}
