@@ -1,6 +1,6 @@
 // Says how good a board looks to the player whose turn it is.
 
-import ./board { Board, row_seeds, row_size }
+import ./board { Board, Column, landing, owner, row_seeds, row_size }
 
 must not panic
 
@@ -12,11 +12,11 @@ pub type Score = i16 where -win <= it <= win
 // The score of a lead of one captured seed.
 pub const seed_worth = 16
 
-// How clearly a player sees. Each board's score is off by up to `blur` either way, by an amount
-// that depends only on the board and on `luck`.
-pub data Eye { blur: u8, luck: u32 }
+// An amount that's added to a score, to favor one move over another.
+pub type Lean = i16 where -1000 <= it <= 1000
 
-pub fn score(board: Board, eye: Eye) -> Score {
+// A lean doesn't count once the game is over, so it never hides a win or a loss.
+pub fn score(board: Board, lean: Lean) -> Score {
   claim (result == win) == board.is_won_by(board.turn)
   claim (result == -win) == board.is_won_by(board.turn.other())
 
@@ -26,15 +26,41 @@ pub fn score(board: Board, eye: Eye) -> Score {
 
   // Seeds in a player's row are moves to play, and are theirs if the game ends.
   held = row_seeds(board.pits, mover) - row_seeds(board.pits, mover.other())
-  i16(lead * seed_worth + held * 2 + error(board, eye))
+  i16(lead * seed_worth + held * 2 + lean)
 }
 
-fn error(board: Board, eye: Eye) -> Int {
-  claim -Int(eye.blur) <= result <= eye.blur
+// What a player likes about a move, apart from where it leads. The amounts are scores.
+pub data Taste {
+  // Each move gets up to this much at random, so that games differ.
+  whim: u8 = 0,
+  // For a move that captures.
+  greed: u8 = 0,
+  // For a move that leaves the other player something to capture.
+  kindness: u8 = 0,
+  // Decides the whims, together with the board.
+  luck: u32 = 0,
+}
 
+// Returns how much this player likes the move that led to `board`.
+pub fn Taste.lean(self, board: Board) -> Lean {
+  var lean = roll(board, @luck) * (Int(@whim) + 1) / (1 << 16)
+  if board.quiet_moves == 0 { lean += @greed }
+  if [0, 1, 2, 3, 4, 5].any(column => may_capture(board, column)) { lean += @kindness }
+  i16(lean)
+}
+
+// This is a quick guess, which doesn't count laps or grand slams.
+pub fn may_capture(board: Board, column: Column) -> Bool {
+  from = board.turn.pit(column)
+  if board.pits[from] == 0 { return false }
+  last = landing(from, board.pits[from] - 1)
+  owner(last) != board.turn and board.pits[last] is 1 | 2
+}
+
+// Returns 16 bits that look random.
+fn roll(board: Board, luck: u32) -> Int {
   // This is 2^64 over the golden ratio, which spreads each bit over the ones above it.
   spread: u64 = 0x9e37_79b9_7f4a_7c15
-  mixed = (board.pits.load_le64(0) ^ eye.luck) *% spread
-  hash = (mixed ^ (mixed >> 32) ^ board.pits.load_le32(8)) *% spread
-  Int(hash >> 48) * (2 * Int(eye.blur) + 1) / (1 << 16) - eye.blur
+  mixed = (board.pits.load_le64(0) ^ luck) *% spread
+  Int(((mixed ^ (mixed >> 32) ^ board.pits.load_le32(8)) *% spread) >> 48)
 }

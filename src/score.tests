@@ -1,25 +1,29 @@
 import ./board { set_up }
 
-const clear = Eye { blur: 0, luck: 0 }
-
 test "a lead counts for the mover, and against the other player" {
-  expect score(Board.new(each(:child, :toy)), clear) == 0
+  expect score(Board.new(each(:child, :toy)), 0) == 0
   pits: [u8; 12] = [3, 3, 3, 3, 3, 3, 3, 3, 3, 3, 3, 3]
-  expect score(set_up(pits, 8, :child), clear) == 4 * seed_worth
-  expect score(set_up(pits, 8, :toy), clear) == -4 * seed_worth
+  expect score(set_up(pits, 8, :child), 0) == 4 * seed_worth
+  expect score(set_up(pits, 8, :toy), 5) == -4 * seed_worth + 5
 }
 
-test "no blur hides a win, a loss or a draw" (eye: Eye) {
-  expect score(set_up([3, 0, 0, 0, 0, 1, 1, 0, 0, 0, 0, 9], 23, :child).after(5), eye) == -win
-  expect score(set_up([0, 0, 0, 0, 0, 1, 0, 2, 1, 0, 0, 0], 22, :child).after(5), eye) == win
-  expect score(set_up([0, 0, 0, 0, 0, 1, 0, 0, 0, 0, 0, 0], 24, :child).after(5), eye) == 0
+test "no lean hides a win, a loss or a draw" (lean: Lean) {
+  expect score(set_up([3, 0, 0, 0, 0, 1, 1, 0, 0, 0, 0, 9], 23, :child).after(5), lean) == -win
+  expect score(set_up([0, 0, 0, 0, 0, 1, 0, 2, 1, 0, 0, 0], 22, :child).after(5), lean) == win
+  expect score(set_up([0, 0, 0, 0, 0, 1, 0, 0, 0, 0, 0, 0], 24, :child).after(5), lean) == 0
 }
 
-test "luck spreads the error evenly over the blur" {
+test "luck spreads the whims evenly" {
+  board = Board.new(:toy).after(0)
   var counts = [0; 5]
-  for luck in 0..1000 {
-    counts[score(Board.new(:toy), Eye { blur: 2, luck: u32(luck) }) + 2] += 1
-  }
-
+  for luck in 0..1000 { counts[Taste { whim: 4, luck: u32(luck) }.lean(board)] += 1 }
   expect counts.all(count => 150 < count < 250)
+}
+
+test "greed likes a capture, and kindness likes to leave one" {
+  taste = Taste { greed: 1, kindness: 10 }
+  board = set_up([1, 0, 0, 0, 0, 2, 0, 4, 0, 0, 1, 1], 20, :toy)
+  expect taste.lean(board.after(5)) == 1
+  expect taste.lean(board.after(4)) == 0
+  expect taste.lean(set_up([1, 0, 0, 0, 0, 2, 4, 0, 0, 0, 1, 1], 20, :toy).after(0)) == 10
 }

@@ -2,8 +2,8 @@
 // keeps the line of play that it's exploring in an array, where a recursive one would use the
 // stack.
 
-import ./board { Board, Column, landing, owner, row_size }
-import ./score { Eye, Score, score, win }
+import ./board { Board, Column, row_size }
+import ./score { Lean, Score, Taste, may_capture, score, win }
 
 // The most moves that a search can look ahead, counting both players'.
 pub const deepest = 32
@@ -12,7 +12,7 @@ pub type Depth = u8 where it <= deepest
 
 // How hard to think. A search always looks `min_depth` moves ahead. It then goes on until it has
 // looked `max_depth` ahead, or has taken `allowance` steps in all.
-pub data Plan { min_depth: Depth, max_depth: Depth, allowance: u32, eye: Eye }
+pub data Plan { min_depth: Depth, max_depth: Depth, allowance: u32, taste: Taste }
 
 // A board on the line that's being explored. Its scores are for the player whose turn it is.
 data Frame {
@@ -34,6 +34,8 @@ pub type Search {
   // The line runs from `frames[0]` to `frames[top]`.
   frames: [Frame; deepest],
   top: u8,
+  // How much the searcher likes the line's first move.
+  lean: Lean,
   // The depth of the last pass that was finished.
   pub readonly searched: Depth,
   // The steps that are left of the plan's allowance.
@@ -44,7 +46,7 @@ pub fn Search.new(board: Board, plan: Plan) -> Search {
   untried = board.legal_columns()
   first = untried.find(true) else panic("a game that isn't over has a legal move")
   root = Frame { board, untried, trying: 0, favorite: u8(first), alpha: -win, beta: win }
-  Search { plan, frames: [root; deepest], top: 0, searched: 0, steps_left: plan.allowance }
+  Search { plan, frames: [root; deepest], top: 0, lean: 0, searched: 0, steps_left: plan.allowance }
 }
 
 // Returns the best move so far. Each pass tries it first, and only replaces it with one that scores
@@ -93,8 +95,11 @@ fn Search.try_move(edit self, column: Column) {
   frame.untried[column] = false
   frame.trying = u8(column)
   board = frame.board.after(column)
+  if @top == 0 { @lean = @plan.taste.lean(board) }
+
   if board.is_over() or @top == @searched {
-    frame.record(-score(board, @plan.eye))
+    is_searchers_move = @top % 2 == 0
+    frame.record(-score(board, if is_searchers_move { -@lean } else { @lean }))
   } else {
     (alpha, beta) = (-frame.beta, -frame.alpha)
     @top += 1
@@ -136,11 +141,4 @@ fn Frame.next_column(self) -> Column? {
   }
 
   smallest
-}
-
-// This is only a guess, which doesn't count laps or grand slams.
-fn may_capture(board: Board, column: Column) -> Bool {
-  from = board.turn.pit(column)
-  last = landing(from, board.pits[from] - 1)
-  owner(last) != board.turn and board.pits[last] is 1 | 2
 }

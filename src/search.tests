@@ -13,16 +13,19 @@ pub fn board_near_end(seed: u32, moves_back: Int) -> Board {
 }
 
 // The plain version, which prunes nothing and never pauses.
-pub fn minimax(board: Board, depth: Int, eye: Eye) -> Int {
-  if depth == 0 or board.is_over() { return score(board, eye) }
-  scores = legal_moves(board).map(column => -minimax(board.after(column), depth - 1, eye))
+pub fn minimax(board: Board, depth: Int, lean: Lean = 0) -> Int {
+  if depth == 0 or board.is_over() { return score(board, lean) }
+  scores = legal_moves(board).map(column => -minimax(board.after(column), depth - 1, -lean))
   scores.max() else panic("a game that isn't over has a legal move")
 }
 
-const clear = Eye { blur: 0, luck: 0 }
+fn move_score(board: Board, column: Column, depth: Int, taste: Taste) -> Int {
+  next = board.after(column)
+  0 - minimax(next, depth - 1, -taste.lean(next))
+}
 
-fn to_depth(board: Board, depth: Depth, eye: Eye = clear) -> Search {
-  var search = Search.new(board, Plan { min_depth: depth, max_depth: depth, allowance: 0, eye })
+fn to_depth(board: Board, depth: Depth, taste: Taste = Taste {}) -> Search {
+  var search = Search.new(board, Plan { min_depth: depth, max_depth: depth, allowance: 0, taste })
   _ = search.run(u32.max_value())
   search
 }
@@ -33,18 +36,18 @@ test "the search picks a move that minimax ranks first" (
   seed: u32,
   back: u8,
   depth: Shallow,
-  eye: Eye,
+  taste: Taste,
 ) {
   board = board_near_end(seed, back % 64)
-  search = to_depth(board, depth, eye)
-  best_score = minimax(board, depth, eye)
+  search = to_depth(board, depth, taste)
+  best_score = move_score(board, search.best(), depth, taste)
   expect search.is_done() and board.is_legal(search.best())
-  expect -minimax(board.after(search.best()), depth - 1, eye) == best_score
+  expect legal_moves(board).all(column => move_score(board, column, depth, taste) <= best_score)
   expect search.has_seen_win() == (best_score == win)
 }
 
 test "any slicing leaves the search as one slice does" (seed: u32, back: u8, slices: List<u8>) {
-  plan = Plan { min_depth: 2, max_depth: 6, allowance: 900, eye: clear }
+  plan = Plan { min_depth: 2, max_depth: 6, allowance: 900, taste: Taste {} }
   var sliced = Search.new(board_near_end(seed, back), plan), whole = copy sliced, steps = 0
   for budget in slices {
     taken = sliced.run(budget)
@@ -57,7 +60,7 @@ test "any slicing leaves the search as one slice does" (seed: u32, back: u8, sli
 }
 
 test "the search stops at its allowance, but not before its least depth" {
-  plan = Plan { min_depth: 2, max_depth: deepest, allowance: 5000, eye: clear }
+  plan = Plan { min_depth: 2, max_depth: deepest, allowance: 5000, taste: Taste {} }
   var search = Search.new(Board.new(:toy), plan)
   expect search.run(0) == 0 and not search.has_move()
   expect search.run(9000) == 5000 and search.is_done() and search.run(1) == 0
@@ -75,8 +78,8 @@ test "a win is the quickest one, and a loss is the slowest" (seed: u32, back: Sh
   board = board_near_end(seed, back)
   search = to_depth(board, 5)
   for depth in 1..=5 {
-    best_score = minimax(board, depth, clear)
-    chosen_score = -minimax(board.after(search.best()), depth - 1, clear)
+    best_score = minimax(board, depth)
+    chosen_score = -minimax(board.after(search.best()), depth - 1)
     if best_score == win { expect chosen_score == win }
     if chosen_score == -win { expect best_score == -win }
   }
