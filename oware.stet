@@ -1,1 +1,108 @@
 // An oware opponent for a toy's firmware, which thinks a few steps at a time.
+//
+// The child owns pits 0 to 5, and the toy 6 to 11. Seeds are sown toward higher numbers, and from
+// 11 to 0.
+
+import ./src/board { Board, Column, Ending, Pits, Player, Refusal, pit_count, row_size }
+import ./src/level { Level }
+import ./src/search { Search }
+import ./src/trace { Move }
+
+must not panic
+
+// A game, and the thinking that's been done on its next move. It holds no pointers, and needs no
+// heap.
+pub type Game {
+  level: Level,
+  luck: u32,
+  board: Board,
+  // This is none when there's nothing to think about.
+  search: Search?,
+}
+
+// What there is to show between moves.
+pub data View {
+  pits: Pits,
+  child_store: u8,
+  toy_store: u8,
+  turn: Player,
+  // The pits that the player to move may choose.
+  playable: [Bool; pit_count],
+  // Why the game ended, if it has. The larger store then wins.
+  ending: Ending?,
+}
+
+// How far the thinking has got: there's no move yet, there's one that more steps may improve, or
+// more steps would change nothing.
+pub type Progress = no_move | has_move | done
+
+pub data Thought {
+  // The steps that were taken, which is never more than the budget.
+  steps: u32,
+  progress: Progress,
+}
+
+pub type NoMove = game_over | wrong_turn | still_thinking
+
+// Starts a game. `luck` varies the toy's play, so pass a different number each time, such as a
+// timer's count.
+export fn Game.new(level: Level, first: Player, luck: u32) -> Game {
+  Game.at(Board.new(first), level, luck)
+}
+
+export fn Game.view(self) -> View {
+  var playable = [false; pit_count]
+  for column, is_legal in @board.legal_columns() { playable[@board.turn.pit(column)] = is_legal }
+
+  View {
+    pits: @board.pits,
+    child_store: u8(@board.store(:child)),
+    toy_store: u8(@board.store(:toy)),
+    turn: @board.turn,
+    playable,
+    ending: @board.ending,
+  }
+}
+
+// Plays the child's move. One that's refused changes nothing.
+export fn Game.play(edit self, pit: Int) -> Move fails Refusal {
+  if @board.refusal(:child, pit) is some(reason) { fail reason }
+  @advance(pit)
+}
+
+// Thinks for at most `budget` steps, carrying on from the last call. A step tries one move or takes
+// one back.
+export fn Game.think(edit self, budget: u32) -> Thought {
+  edit search = @search else return Thought { steps: 0, progress: :done }
+  steps = search.run(budget)
+  progress: Progress = if search.is_done() {
+    :done
+  } else if search.has_move() {
+    :has_move
+  } else {
+    :no_move
+  }
+
+  Thought { steps, progress }
+}
+
+// Plays the toy's move. Call it when `think` says `done`, or to hurry the toy, `has_move`.
+export fn Game.reply(edit self) -> Move fails NoMove { @advance(@choice(:toy)) }
+
+fn Game.at(board: Board, level: Level, luck: u32) -> Game {
+  if board.is_over() or board.turn == :child { return Game { level, luck, board, search: none } }
+  Game { level, luck, board, search: Search.new(board, level.plan(luck)) }
+}
+
+// Returns the best move that's been found for `player`.
+fn Game.choice(self, player: Player) -> Column fails NoMove {
+  if @board.is_over() { fail :game_over }
+  if @board.turn != player { fail :wrong_turn }
+  if @search is some(search) and search.has_move() { search.best() } else { fail :still_thinking }
+}
+
+fn Game.advance(edit self, column: Column) -> Move {
+  move = Move.of(@board, column)
+  self = Game.at(@board.after(column), @level, @luck)
+  move
+}

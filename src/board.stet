@@ -98,7 +98,7 @@ pub fn capture(edit pits: Pits, last: Pit, victim: Player) -> Int {
   seeds
 }
 
-pub type Refusal = game_over | no_such_pit | not_your_pit | empty_pit | must_feed
+pub type Refusal = game_over | wrong_turn | no_such_pit | not_your_pit | empty_pit | must_feed
 
 // Why a game ended: a player captured more than half of the seeds, a player with no seeds couldn't
 // be fed, or nobody captured for `quiet_limit` moves.
@@ -151,11 +151,12 @@ pub spec fn Board.moves_left(self) -> Int {
   if @is_over() { 0 } else { @pits.sum() * quiet_limit + quiet_limit - @quiet_moves }
 }
 
-// Returns why the player to move may not play `pit`, or none if they may.
-pub fn Board.refusal(self, pit: Int) -> Refusal? {
-  claim (result is none) == @allows(pit)
+// Returns why `player` may not play `pit`, or none if they may.
+pub fn Board.refusal(self, player: Player, pit: Int) -> Refusal? {
+  claim (result is none) == (player == @turn and @allows(pit))
 
   if @is_over() { return :game_over }
+  if player != @turn { return :wrong_turn }
   if not 0 <= pit < pit_count { return :no_such_pit }
   if owner(pit) != @turn { return :not_your_pit }
   if @pits[pit] == 0 { return :empty_pit }

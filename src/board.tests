@@ -55,11 +55,12 @@ pub fn random_move(board: Board, edit rng: random.Rng) -> Column {
 
 test "a pit is refused with the reason" {
   board = set_up([1, 0, 4, 0, 1, 1, 0, 0, 0, 0, 0, 0], 20, :child)
-  expect board.refusal(each(-1, 12, Int.min_value(), Int.max_value())) == :no_such_pit
-  expect board.refusal(6) == :not_your_pit
-  expect board.refusal(1) == :empty_pit
-  expect board.refusal(0) == :must_feed and board.refusal(4) == :must_feed
-  expect board.refusal(2) is none and board.refusal(5) is none
+  expect board.refusal(:child, each(-1, 12, Int.min_value(), Int.max_value())) == :no_such_pit
+  expect board.refusal(:child, 6) == :not_your_pit
+  expect board.refusal(:toy, 6) == :wrong_turn
+  expect board.refusal(:child, 1) == :empty_pit
+  expect board.refusal(:child, 0) == :must_feed and board.refusal(:child, 4) == :must_feed
+  expect board.refusal(:child, 2) is none and board.refusal(:child, 5) is none
 }
 
 test "the toy has to feed the child too" {
@@ -69,7 +70,7 @@ test "the toy has to feed the child too" {
 test "a player who can't feed the other keeps what's left" {
   board = set_up([0, 0, 0, 0, 0, 1, 0, 2, 1, 0, 0, 0], 22, :child).after(5)
   expect board.ending == :starved and board.stores == [22, 26] and board.is_won_by(:toy)
-  expect board.refusal(6) == :game_over and legal_moves(board).is_empty()
+  expect board.refusal(:child, 6) == :game_over and legal_moves(board).is_empty()
 }
 
 test "a 25th seed wins, and a 24th doesn't" {

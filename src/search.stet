@@ -42,10 +42,13 @@ pub type Search {
   steps_left: u32,
 }
 
-pub fn Search.new(board: Board, plan: Plan) -> Search {
+pub fn Search.new(board: Board, take plan: Plan) -> Search {
   untried = board.legal_columns()
   first = untried.find(true) else panic("a game that isn't over has a legal move")
   root = Frame { board, untried, trying: 0, favorite: u8(first), alpha: -win, beta: win }
+
+  // With only one move, there's nothing to keep the child waiting for.
+  if untried.count(is_legal => is_legal) == 1 { plan.max_depth = plan.min_depth }
   Search { plan, frames: [root; deepest], top: 0, lean: 0, searched: 0, steps_left: plan.allowance }
 }
 

@@ -1,0 +1,61 @@
+import random
+import ./src/board { random_move, set_up }
+
+fn Game.think_it_through(edit self) { expect @think(u32.max_value()).progress == :done }
+
+test "the child moves, and the toy thinks and replies" {
+  var game = Game.new(each(Level.all), :child, 7)
+  expect game.view().playable[..] == List.filled(6, true) + List.filled(6, false)
+  expect game.reply() fails :wrong_turn
+
+  move = game.play(2)
+  expect move.player == :child and move.path[..move.seeds] == [3, 4, 5, 6]
+  expect game.view().pits == [4, 4, 0, 5, 5, 5, 5, 4, 4, 4, 4, 4] and game.view().turn == :toy
+  expect game.play(each(0, 6)) fails :wrong_turn
+  expect game.think(0) == Thought { steps: 0, progress: :no_move }
+  expect game.reply() fails :still_thinking
+
+  game.think_it_through()
+  expect game.reply().player == :toy and game.view().turn == :child
+}
+
+test "a move that's refused changes nothing" (pit: Int) {
+  before = Game.at(set_up([1, 0, 4, 0, 1, 0, 0, 0, 0, 0, 0, 0], 20, :child), :easy, 0)
+  var game = copy before
+  if pit == 2 { return }
+  expect game.play(pit) fails _
+  expect game == before
+}
+
+test "a game that's over shows its result, and takes no more moves" {
+  var game = Game.at(set_up([3, 0, 0, 0, 0, 1, 1, 0, 0, 0, 0, 9], 23, :child), :hardest, 0)
+  _ = game.play(5)
+  view = game.view()
+  expect view.ending == :majority and view.child_store == 28 and view.toy_store == 20
+  expect not view.playable.has(true)
+  expect game.think(100) == Thought { steps: 0, progress: :done }
+  expect game.play(0) fails :game_over
+  expect game.reply() fails :game_over
+}
+
+test "the toy feeds the child at once when only one move does" {
+  var game = Game.at(set_up([0, 0, 0, 0, 0, 0, 5, 4, 3, 2, 2, 0], 15, :toy), each(Level.all), 0)
+  expect game.think(100).progress == :done
+  expect game.reply().from == 10
+}
+
+test "the same total thinking gives the same game" (level: Level, luck: u32, slices: List<u8>) {
+  var sliced = Game.new(level, :toy, luck), whole = copy sliced, rng = random.new(luck)
+  while not whole.board.is_over() {
+    if whole.board.turn == :child {
+      pit = random_move(whole.board, edit rng)
+      expect sliced.play(pit) == whole.play(pit)
+      continue
+    }
+
+    for budget in slices { expect sliced.think(budget).steps <= budget }
+    thought = whole.think(u32(slices.sum(budget => Int(budget))) + 1)
+    expect sliced.think(1).progress == thought.progress
+    if thought.progress != :no_move { expect sliced.reply() == whole.reply() }
+  }
+}

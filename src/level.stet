@@ -1,0 +1,35 @@
+// How each level plays.
+
+import ./score { Taste, seed_worth }
+import ./search { Plan, deepest }
+
+must not panic
+
+pub type Level = beginner | easy | medium | hardest
+
+// The easy levels never blunder at random, which is what looks silly. They play as a kind teacher
+// would: they take their own captures, and like to leave one for the child.
+pub fn Level.plan(self, luck: u32) -> Plan {
+  match self {
+    :beginner => {
+      taste = Taste { whim: seed_worth, greed: 4 * seed_worth, kindness: 2 * seed_worth, luck }
+      Plan { min_depth: 1, max_depth: 1, allowance: 0, taste }
+    }
+    // This sees the child's reply, and its kindness is only worth a small capture.
+    :easy => {
+      taste = Taste { whim: seed_worth, greed: 4 * seed_worth, kindness: 4 * seed_worth, luck }
+      Plan { min_depth: 2, max_depth: 2, allowance: 0, taste }
+    }
+    :medium => {
+      taste = Taste { whim: seed_worth, greed: seed_worth, luck }
+      Plan { min_depth: 2, max_depth: 4, allowance: 2000, taste }
+    }
+    // This whim only decides between moves that are nearly equal.
+    :hardest => Plan {
+      min_depth: 2,
+      max_depth: deepest,
+      allowance: 200_000,
+      taste: Taste { whim: 3, luck },
+    }
+  }
+}
