@@ -1,0 +1,87 @@
+// Plays whole games through the C interface, as firmware would.
+#include <stdio.h>
+#include <stdlib.h>
+#include <string.h>
+#include "oware.h"
+
+#define EXPECT(condition) \
+  do { if (!(condition)) { printf("FAILED at line %d: %s\n", __LINE__, #condition); exit(1); } } while (0)
+
+static uint32_t random_below(uint32_t limit) {
+  static uint64_t state = 1;
+  state = state * 6364136223846793005u + 1442695040888963407u;
+  return (uint32_t)(state >> 33) % limit;
+}
+
+// Follows a move as the lights would, and checks that they end up showing the game's board.
+static void follow(oware_View *lights, oware_Move move, const oware_Game *game) {
+  EXPECT(move.player == lights->turn && lights->playable.data[move.from]);
+  lights->pits.data[move.from] -= move.seeds;
+  for (int seed = 0; seed < move.seeds; seed++) lights->pits.data[move.path.data[seed]]++;
+  for (int pit = 0; pit < 12; pit++) {
+    lights->pits.data[pit] -= move.captured.data[pit] + move.swept.data[pit];
+    *(move.player == oware_Player_child ? &lights->child_store : &lights->toy_store) += move.captured.data[pit];
+    *(pit < 6 ? &lights->child_store : &lights->toy_store) += move.swept.data[pit];
+  }
+
+  oware_View view = oware_Game_view(game);
+  EXPECT(memcmp(lights->pits.data, view.pits.data, 12) == 0);
+  EXPECT(lights->child_store == view.child_store && lights->toy_store == view.toy_store);
+  *lights = view;
+}
+
+// Presses any button, including some that don't exist, until one is accepted.
+static oware_Move press_buttons(oware_Game *game, const oware_View *view) {
+  for (;;) {
+    int pit = (int)random_below(16) - 2;
+    oware_MoveOrRefusal played = oware_Game_play(game, pit);
+    EXPECT((played.kind == oware_MoveOrRefusal_ok) == (pit >= 0 && pit < 12 && view->playable.data[pit]));
+    if (played.kind == oware_MoveOrRefusal_ok) return played.ok;
+  }
+}
+
+// Thinks in uneven slices, and checks the move against a copy that gets the same total at once.
+static oware_Move think_and_reply(oware_Game *game, bool is_hurried) {
+  oware_Game unsliced = *game;
+  oware_Progress enough = is_hurried ? oware_Progress_has_move : oware_Progress_done;
+  oware_Thought thought;
+  uint32_t total = 0;
+  do {
+    uint32_t budget = random_below(2) ? random_below(4) : random_below(2000);
+    thought = oware_Game_think(game, budget);
+    EXPECT(thought.steps <= budget);
+    total += thought.steps;
+    if (thought.progress == oware_Progress_no_move) {
+      oware_MoveOrNoMove early = oware_Game_reply(game);
+      EXPECT(early.kind == oware_MoveOrNoMove_failed && early.failed == oware_NoMove_still_thinking);
+    }
+  } while (thought.progress < enough);
+
+  EXPECT(oware_Game_think(&unsliced, is_hurried ? total : UINT32_MAX).steps == total);
+  oware_MoveOrNoMove reply = oware_Game_reply(game), expected = oware_Game_reply(&unsliced);
+  EXPECT(reply.kind == oware_MoveOrNoMove_ok && expected.kind == oware_MoveOrNoMove_ok);
+  EXPECT(reply.ok.from == expected.ok.from);
+  return reply.ok;
+}
+
+static void play_game(oware_Level level, oware_Player first, uint32_t luck) {
+  oware_Game game;
+  oware_Game_new(level, first, luck, &game);
+  oware_View lights = oware_Game_view(&game);
+  while (!lights.ending.is_some) {
+    bool is_childs_turn = lights.turn == oware_Player_child;
+    oware_Move move = is_childs_turn ? press_buttons(&game, &lights) : think_and_reply(&game, random_below(2));
+    follow(&lights, move, &game);
+  }
+
+  EXPECT(lights.child_store + lights.toy_store == 48);
+}
+
+int main(void) {
+  EXPECT(sizeof(oware_Game) <= 1100);
+  for (oware_Level level = oware_Level_beginner; level <= oware_Level_hardest; level++) {
+    for (uint32_t luck = 0; luck < 40; luck++) play_game(level, luck % 2, luck);
+  }
+
+  puts("The C tests passed.");
+}

@@ -1,0 +1,120 @@
+// The toy's firmware, with standard input for its buttons and standard output for its lights.
+//
+//     toy [beginner|easy|medium|hardest] [LUCK]
+//
+// The buttons 1 to 6 play the child's pits, from left to right.
+#include <stdio.h>
+#include <stdlib.h>
+#include <string.h>
+#include <time.h>
+#include "oware.h"
+
+enum { STEPS_PER_PASS = 500, ROW_SIZE = 6, PIT_COUNT = 12 };
+
+static oware_Game game;
+
+// The move that the lights are tracing, one seed on each pass.
+static struct {
+  bool is_busy;
+  oware_Move move;
+  int seeds_shown;
+} lights;
+
+// The child's pits are labeled 1 to 6, and the toy's a to f.
+static char label(int pit) { return "123456abcdef"[pit]; }
+
+static void show_board(void) {
+  static const char *const endings[] = {
+    [oware_Ending_majority] = "More than half of the seeds are captured.",
+    [oware_Ending_starved] = "An empty row can't be fed.",
+    [oware_Ending_endless] = "Nobody has captured for a long time.",
+  };
+  oware_View view = oware_Game_view(&game);
+
+  printf("\n          f  e  d  c  b  a\ntoy %2d  ", view.toy_store);
+  for (int pit = PIT_COUNT - 1; pit >= ROW_SIZE; pit--) printf("%3d", view.pits.data[pit]);
+  printf("\nyou %2d  ", view.child_store);
+  for (int pit = 0; pit < ROW_SIZE; pit++) printf("%3d", view.pits.data[pit]);
+  printf("\n          1  2  3  4  5  6\n\n");
+
+  if (!view.ending.is_some) return;
+  int lead = view.child_store - view.toy_store;
+  printf("%s %s\n", endings[view.ending.value], lead > 0 ? "You win!" : lead < 0 ? "The toy wins." : "It's a draw.");
+}
+
+static void start_lights(oware_Move move) {
+  lights.is_busy = true;
+  lights.move = move;
+  lights.seeds_shown = 0;
+  printf("%s %c:", move.player == oware_Player_toy ? "The toy sows" : "You sow", label(move.from));
+}
+
+static void show_taken(const char *how, const uint8_t *seeds) {
+  for (int pit = PIT_COUNT - 1; pit >= 0; pit--) {
+    if (seeds[pit]) printf("  %d %s from %c\n", seeds[pit], how, label(pit));
+  }
+}
+
+static void update_lights(void) {
+  if (lights.seeds_shown < lights.move.seeds) {
+    printf(" %c", label(lights.move.path.data[lights.seeds_shown++]));
+    return;
+  }
+
+  printf("\n");
+  show_taken("captured", lights.move.captured.data);
+  show_taken("kept", lights.move.swept.data);
+  show_board();
+  lights.is_busy = false;
+}
+
+static void press(int button) {
+  if (button < '1' || button > '6') return;
+
+  oware_MoveOrRefusal played = oware_Game_play(&game, button - '1');
+  if (played.kind == oware_MoveOrRefusal_ok) start_lights(played.ok);
+  else if (played.failed == oware_Refusal_empty_pit) puts("That pit is empty.");
+  else if (played.failed == oware_Refusal_must_feed) puts("The toy has no seeds, so you have to give it some.");
+  else puts("You can't play that now.");
+}
+
+static int usage(void) {
+  fputs("usage: toy [beginner|easy|medium|hardest] [LUCK]\n", stderr);
+  return 2;
+}
+
+int main(int argc, char **argv) {
+  static const char *const levels[] = {"beginner", "easy", "medium", "hardest"};
+  oware_Level level = oware_Level_beginner;
+  while (argc > 1 && strcmp(argv[1], levels[level]) != 0) {
+    if (++level > oware_Level_hardest) return usage();
+  }
+
+  char *rest = "";
+  uint32_t luck = argc > 2 ? (uint32_t)strtoul(argv[2], &rest, 10) : (uint32_t)time(NULL);
+  if (*rest || argc > 3) return usage();
+
+  oware_Game_new(level, oware_Player_child, luck, &game);
+  show_board();
+
+  // The firmware's one loop. The toy thinks while the lights are still tracing the child's move.
+  for (;;) {
+    oware_View view = oware_Game_view(&game);
+    bool is_toys_turn = view.turn == oware_Player_toy;
+    bool is_done = is_toys_turn && oware_Game_think(&game, STEPS_PER_PASS).progress == oware_Progress_done;
+
+    if (lights.is_busy) {
+      update_lights();
+    } else if (view.ending.is_some) {
+      return 0;
+    } else if (is_toys_turn) {
+      if (is_done) start_lights(oware_Game_reply(&game).ok);
+    } else {
+      // A real toy would poll its buttons here, and not wait for one.
+      fflush(stdout);
+      int button = getchar();
+      if (button == EOF) return 0;
+      press(button);
+    }
+  }
+}

@@ -1,0 +1,17 @@
+#!/bin/sh
+# Builds the library as firmware would link it, runs the C tests, and plays the toy.
+set -eu
+
+out=tmp/hosts
+stet build --lib c --freestanding oware.stet -o $out
+cc -O2 -ffreestanding -c $out/oware_rt.c -o $out/oware_rt.o
+for program in test_oware toy; do
+  cc -O2 -Wall -Wextra -Werror -iquote $out hosts/c/$program.c $out/oware_rt.o $out/liboware.a -o $out/$program
+done
+
+$out/test_oware
+
+# A child who presses each button in turn gets to the end of a game, and loses it.
+yes 123456 | head -n 2000 | $out/toy hardest 1 > $out/game.txt
+grep -q '^You sow 1: 2 3 4 5$' $out/game.txt
+tail -n 1 $out/game.txt | grep -q 'The toy wins\.$'
