@@ -4,7 +4,7 @@
 // 11 to 0.
 
 import ./src/board { Board, Column, Ending, Pits, Player, Refusal, pit_count, row_size }
-import ./src/level { Level }
+import ./src/level { Level, hint_plan }
 import ./src/search { Search }
 import ./src/trace { Move }
 
@@ -16,7 +16,7 @@ pub type Game {
   level: Level,
   luck: u32,
   board: Board,
-  // This is none when there's nothing to think about.
+  // This is none once the game is over.
   search: Search?,
 }
 
@@ -71,7 +71,7 @@ export fn Game.play(edit self, pit: Int) -> Move fails Refusal {
 }
 
 // Thinks for at most `budget` steps, carrying on from the last call. A step tries one move or takes
-// one back.
+// one back. On the toy's turn this works toward `reply`, and on the child's toward `hint`.
 export fn Game.think(edit self, budget: u32) -> Thought {
   edit search = @search else return Thought { steps: 0, progress: :done }
   steps = search.run(budget)
@@ -89,9 +89,14 @@ export fn Game.think(edit self, budget: u32) -> Thought {
 // Plays the toy's move. Call it when `think` says `done`, or to hurry the toy, `has_move`.
 export fn Game.reply(edit self) -> Move fails NoMove { @advance(@choice(:toy)) }
 
+// Suggests a pit for the child, once `think` has a move on the child's turn. Thinking about a hint
+// has no effect on how the toy plays.
+export fn Game.hint(self) -> u8 fails NoMove { u8(@choice(:child)) }
+
 fn Game.at(board: Board, level: Level, luck: u32) -> Game {
-  if board.is_over() or board.turn == :child { return Game { level, luck, board, search: none } }
-  Game { level, luck, board, search: Search.new(board, level.plan(luck)) }
+  if board.is_over() { return Game { level, luck, board, search: none } }
+  plan = if board.turn == :toy { level.plan(luck) } else { hint_plan }
+  Game { level, luck, board, search: Search.new(board, plan) }
 }
 
 // Returns the best move that's been found for `player`.

@@ -59,3 +59,33 @@ test "the same total thinking gives the same game" (level: Level, luck: u32, sli
     if thought.progress != :no_move { expect sliced.reply() == whole.reply() }
   }
 }
+
+test "a hint takes some thought, and is only for the child's turn" {
+  var game = Game.at(set_up([1, 0, 0, 0, 0, 3, 1, 1, 2, 0, 0, 4], 18, :child), each(Level.all), 0)
+  expect game.hint() fails :still_thinking
+  game.think_it_through()
+  before = game.view()
+  expect game.hint() == 5 and game.view() == before
+
+  _ = game.play(0)
+  game.think_it_through()
+  expect game.hint() fails :wrong_turn
+}
+
+test "thinking about a hint doesn't change the toy" (level: Level, luck: u32, budget: u16) {
+  var helped = Game.new(level, :child, luck), alone = copy helped
+  _ = helped.think(budget)
+  expect helped.play(3) == alone.play(3)
+  expect helped == alone
+}
+
+test "a child who follows the hints beats the lower levels" {
+  var game = Game.new(each(:beginner, :easy, :medium), each(Player.all), 1)
+  while not game.board.is_over() {
+    game.think_it_through()
+    _ = if game.board.turn == :child { game.play(game.hint()) } else { game.reply() }
+  }
+
+  expect game.board.is_won_by(:child)
+  expect game.hint() fails :game_over
+}

@@ -33,3 +33,6 @@ pub fn Level.plan(self, luck: u32) -> Plan {
     }
   }
 }
+
+// A hint is the same on every level. It's stronger than `medium`, and quicker than `hardest`.
+pub const hint_plan = Plan { min_depth: 2, max_depth: 8, allowance: 20_000, taste: Taste {} }

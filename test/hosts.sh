@@ -15,3 +15,5 @@ $out/test_oware
 yes 123456 | head -n 2000 | $out/toy hardest 1 > $out/game.txt
 grep -q '^You sow 1: 2 3 4 5$' $out/game.txt
 tail -n 1 $out/game.txt | grep -q 'The toy wins\.$'
+
+echo h | $out/toy easy 1 | grep -q '^Try [1-6]\.$'

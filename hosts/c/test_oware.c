@@ -40,6 +40,15 @@ static oware_Move press_buttons(oware_Game *game, const oware_View *view) {
   }
 }
 
+static oware_Move play_hint(oware_Game *game) {
+  while (oware_Game_think(game, 10).progress == oware_Progress_no_move) {}
+  oware_U8OrNoMove hint = oware_Game_hint(game);
+  EXPECT(hint.kind == oware_U8OrNoMove_ok);
+  oware_MoveOrRefusal played = oware_Game_play(game, hint.ok);
+  EXPECT(played.kind == oware_MoveOrRefusal_ok);
+  return played.ok;
+}
+
 // Thinks in uneven slices, and checks the move against a copy that gets the same total at once.
 static oware_Move think_and_reply(oware_Game *game, bool is_hurried) {
   oware_Game unsliced = *game;
@@ -69,8 +78,9 @@ static void play_game(oware_Level level, oware_Player first, uint32_t luck) {
   oware_Game_new(level, first, luck, &game);
   oware_View lights = oware_Game_view(&game);
   while (!lights.ending.is_some) {
-    bool is_childs_turn = lights.turn == oware_Player_child;
-    oware_Move move = is_childs_turn ? press_buttons(&game, &lights) : think_and_reply(&game, random_below(2));
+    oware_Move move;
+    if (lights.turn == oware_Player_toy) move = think_and_reply(&game, random_below(2));
+    else move = random_below(2) ? press_buttons(&game, &lights) : play_hint(&game);
     follow(&lights, move, &game);
   }
 

@@ -2,7 +2,7 @@
 //
 //     toy [beginner|easy|medium|hardest] [LUCK]
 //
-// The buttons 1 to 6 play the child's pits, from left to right.
+// The buttons 1 to 6 play the child's pits, from left to right, and h asks for a hint.
 #include <stdio.h>
 #include <stdlib.h>
 #include <string.h>
@@ -12,6 +12,7 @@
 enum { STEPS_PER_PASS = 500, ROW_SIZE = 6, PIT_COUNT = 12 };
 
 static oware_Game game;
+static bool wants_hint;
 
 // The move that the lights are tracing, one seed on each pass.
 static struct {
@@ -69,6 +70,7 @@ static void update_lights(void) {
 }
 
 static void press(int button) {
+  if (button == 'h') wants_hint = true;
   if (button < '1' || button > '6') return;
 
   oware_MoveOrRefusal played = oware_Game_play(&game, button - '1');
@@ -101,7 +103,8 @@ int main(int argc, char **argv) {
   for (;;) {
     oware_View view = oware_Game_view(&game);
     bool is_toys_turn = view.turn == oware_Player_toy;
-    bool is_done = is_toys_turn && oware_Game_think(&game, STEPS_PER_PASS).progress == oware_Progress_done;
+    bool should_think = is_toys_turn || wants_hint;  // Otherwise it saves the battery.
+    bool is_done = should_think && oware_Game_think(&game, STEPS_PER_PASS).progress == oware_Progress_done;
 
     if (lights.is_busy) {
       update_lights();
@@ -109,6 +112,9 @@ int main(int argc, char **argv) {
       return 0;
     } else if (is_toys_turn) {
       if (is_done) start_lights(oware_Game_reply(&game).ok);
+    } else if (wants_hint) {
+      if (is_done) printf("Try %c.\n", label(oware_Game_hint(&game).ok));
+      wants_hint = !is_done;
     } else {
       // A real toy would poll its buttons here, and not wait for one.
       fflush(stdout);
