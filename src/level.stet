@@ -22,7 +22,7 @@ pub fn Level.plan(self, luck: u32) -> Plan {
     }
     :medium => {
       taste = Taste { whim: seed_worth, greed: seed_worth, luck }
-      Plan { min_depth: 2, max_depth: 4, allowance: 2000, taste }
+      Plan { min_depth: 2, max_depth: 2, allowance: 0, taste }
     }
     // This whim only decides between moves that are nearly equal.
     :hardest => Plan {

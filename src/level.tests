@@ -1,0 +1,106 @@
+import random
+import ./board { Board, Column, legal_moves, random_move, set_up }
+import ./search { Search, board_near_end }
+import ./trace { Move }
+
+fn choose(board: Board, level: Level, luck: u32) -> Column {
+  var search = Search.new(board, level.plan(luck))
+  _ = search.run(u32.max_value())
+  search.best()
+}
+
+// How many seeds a move captures, leaving out those that are kept when the game ends.
+fn haul(board: Board, column: Column) -> Int {
+  Move.of(board, column).captured.sum(seeds => Int(seeds))
+}
+
+fn best_haul(board: Board) -> Int {
+  legal_moves(board).map(column => haul(board, column)).max() else 0
+}
+
+// Simulated children. One plays at random, one spots a capture half of the time, one always does,
+// and one also looks at the toy's reply.
+type Child = aimless | dreamy | eager | careful
+
+fn Child.choose(self, board: Board, edit rng: random.Rng) -> Column {
+  if self == :aimless or (self == :dreamy and rng.chance(0.5)) {
+    return random_move(board, edit rng)
+  }
+
+  var moves = legal_moves(board)
+  rng.shuffle(edit moves)
+  best = moves.max_by(
+    column => haul(board, column)
+      - if self == :careful { best_haul(board.after(column)) } else { 0 }
+  )
+  best else panic("a game that isn't over has a legal move")
+}
+
+// Returns how many games the child wins. They take turns to go first.
+fn child_wins(child: Child, level: Level, games: Int) -> Int {
+  var wins = 0
+  for game in 0..games {
+    var rng = random.new(game), board = Board.new(if game % 2 == 0 { :child } else { :toy })
+    while not board.is_over() {
+      board = board.after(
+        if board.turn == :toy {
+          choose(board, level, u32(game))
+        } else {
+          child.choose(board, edit rng)
+        }
+      )
+    }
+
+    if board.is_won_by(:child) { wins += 1 }
+  }
+
+  wins
+}
+
+test "each easy level is a fair match for some child" {
+  expect 40 <= child_wins(:dreamy, :beginner, 200) / 2 <= 70
+  expect 35 <= child_wins(:eager, :easy, 200) / 2 <= 65
+  expect 10 <= child_wins(:careful, :medium, 200) / 2 <= 40
+}
+
+test "pressing buttons at random seldom wins" {
+  expect 5 <= child_wins(:aimless, :beginner, 100) <= 25
+}
+
+test "the hardest level beats a careful child" { expect child_wins(:careful, :hardest, 2) == 0 }
+
+test "the toy doesn't always open with the same move" {
+  level = each(Level.all)
+  openings = List.filled_by(8, luck => choose(Board.new(:toy), level, u32(luck)))
+  expect Set.of(openings).size > 1
+}
+
+test "every level takes a win that's one move away" (seed: u32, level: Level) {
+  board = board_near_end(seed, 0)
+  if legal_moves(board).any(column => board.after(column).is_won_by(board.turn)) {
+    expect board.after(choose(board, level, seed)).is_won_by(board.turn)
+  }
+}
+
+test "the beginner never walks past a capture, except to settle the game" {
+  for seed in 0..2000 {
+    board = board_near_end(u32(seed), seed % 60)
+    if best_haul(board) == 0 or legal_moves(board).any(column => board.after(column).is_over()) {
+      continue
+    }
+
+    expect haul(board, choose(board, :beginner, u32(seed))) > 0
+  }
+}
+
+test "the easy level leaves a small capture, but not a large one" {
+  luck = u32(each(0..8))
+
+  // Sowing pit 6 puts a seed in pit 7, where pit 5 can capture it.
+  small = set_up([4, 0, 0, 0, 0, 2, 3, 0, 0, 0, 4, 4], 15, :toy)
+  expect best_haul(small.after(choose(small, :easy, luck))) == 2
+
+  // Pit 5 threatens the 10 seeds that would be in pits 6 to 9.
+  large = set_up([4, 0, 0, 0, 0, 4, 2, 1, 2, 1, 4, 4], 12, :toy)
+  expect best_haul(large.after(choose(large, :easy, luck))) <= 5
+}
