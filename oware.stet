@@ -5,7 +5,7 @@
 
 import ./src/board { Board, Column, Ending, Pits, Player, Refusal, pit_count, row_size }
 import ./src/level { Level, hint_plan }
-import ./src/search { Search }
+import ./src/search { Depth, Search }
 import ./src/trace { Move }
 
 must not panic
@@ -18,6 +18,9 @@ pub type Game {
   board: Board,
   // This is none once the game is over.
   search: Search?,
+  // Once the toy has seen a forced win, the most moves that it can still take, counting both
+  // players'.
+  win_within: Depth?,
 }
 
 // What there is to show between moves.
@@ -30,6 +33,8 @@ pub data View {
   playable: [Bool; pit_count],
   // Why the game ended, if it has. The larger store then wins.
   ending: Ending?,
+  // The toy has seen that it can force a win.
+  toy_will_win: Bool,
 }
 
 // How far the thinking has got: there's no move yet, there's one that more steps may improve, or
@@ -61,13 +66,14 @@ export fn Game.view(self) -> View {
     turn: @board.turn,
     playable,
     ending: @board.ending,
+    toy_will_win: @win_within is not none,
   }
 }
 
 // Plays the child's move. One that's refused changes nothing.
 export fn Game.play(edit self, pit: Int) -> Move fails Refusal {
   if @board.refusal(:child, pit) is some(reason) { fail reason }
-  @advance(pit)
+  @advance(pit, @win_within.map(moves => moves - 1))
 }
 
 // Thinks for at most `budget` steps, carrying on from the last call. A step tries one move or takes
@@ -87,27 +93,39 @@ export fn Game.think(edit self, budget: u32) -> Thought {
 }
 
 // Plays the toy's move. Call it when `think` says `done`, or to hurry the toy, `has_move`.
-export fn Game.reply(edit self) -> Move fails NoMove { @advance(@choice(:toy)) }
+export fn Game.reply(edit self) -> Move fails NoMove {
+  search = @ready_search(:toy)
+  @advance(search.best(), search.win_within())
+}
 
 // Suggests a pit for the child, once `think` has a move on the child's turn. Thinking about a hint
 // has no effect on how the toy plays.
-export fn Game.hint(self) -> u8 fails NoMove { u8(@choice(:child)) }
+export fn Game.hint(self) -> u8 fails NoMove { u8(@ready_search(:child).best()) }
 
-fn Game.at(board: Board, level: Level, luck: u32) -> Game {
-  if board.is_over() { return Game { level, luck, board, search: none } }
-  plan = if board.turn == :toy { level.plan(luck) } else { hint_plan }
-  Game { level, luck, board, search: Search.new(board, plan) }
+fn Game.at(board: Board, level: Level, luck: u32, win_within: Depth? = none) -> Game {
+  if board.is_over() { return Game { level, luck, board, search: none, win_within } }
+
+  var plan = hint_plan
+  if board.turn == :toy {
+    plan = level.plan(luck)
+
+    // A win that was seen could be lost by thinking less this time, so the toy has no move until
+    // it has looked far enough to find that win again.
+    if win_within is some(moves) { plan.min_depth = max(plan.min_depth, moves) }
+  }
+
+  Game { level, luck, board, search: Search.new(board, plan), win_within }
 }
 
-// Returns the best move that's been found for `player`.
-fn Game.choice(self, player: Player) -> Column fails NoMove {
+// Returns the search, if it has a move for `player`.
+fn Game.ready_search(self, player: Player) -> read Search fails NoMove {
   if @board.is_over() { fail :game_over }
   if @board.turn != player { fail :wrong_turn }
-  if @search is some(search) and search.has_move() { search.best() } else { fail :still_thinking }
+  if @search is some(search) and search.has_move() { search } else { fail :still_thinking }
 }
 
-fn Game.advance(edit self, column: Column) -> Move {
+fn Game.advance(edit self, column: Column, win_within: Depth?) -> Move {
   move = Move.of(@board, column)
-  self = Game.at(@board.after(column), @level, @luck)
+  self = Game.at(@board.after(column), @level, @luck, win_within)
   move
 }

@@ -1,5 +1,6 @@
 import random
-import ./src/board { random_move, set_up }
+import ./src/board { legal_moves, random_move, set_up }
+import ./src/search { board_near_end }
 
 fn Game.think_it_through(edit self) { expect @think(u32.max_value()).progress == :done }
 
@@ -88,4 +89,45 @@ test "a child who follows the hints beats the lower levels" {
 
   expect game.board.is_won_by(:child)
   expect game.hint() fails :game_over
+}
+
+// Tries every defense against a toy that's hurried as much as it allows, and expects it to win.
+fn expect_toy_wins(game: Game, moves: Int) {
+  expect game.view().toy_will_win
+  if game.board.is_over() {
+    expect game.board.is_won_by(:toy)
+    return
+  }
+
+  expect moves > 0
+  if game.board.turn == :child {
+    for pit in legal_moves(game.board) {
+      var next = copy game
+      _ = next.play(pit)
+      expect_toy_wins(next, moves - 1)
+    }
+  } else {
+    var next = copy game
+    while next.think(1).progress == :no_move {}
+    _ = next.reply()
+    expect_toy_wins(next, moves - 1)
+  }
+}
+
+test "a win that's been seen is carried through, even if the toy is then hurried" {
+  var long_wins = 0
+  for seed in 0..400 {
+    board = board_near_end(u32(seed), 4 + seed % 8)
+    if board.turn != :toy { continue }
+
+    var game = Game.at(board, :hardest, u32(seed))
+    _ = game.think(3000)
+    _ = game.reply()
+    if game.win_within is some(moves) {
+      expect_toy_wins(game, moves)
+      if moves >= 6 { long_wins += 1 }
+    }
+  }
+
+  expect long_wins >= 3
 }

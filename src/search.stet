@@ -60,6 +60,11 @@ pub fn Search.best(self) -> Column { @frames[0].favorite }
 // Says whether `best` forces a win, within `searched + 1` moves.
 pub fn Search.has_seen_win(self) -> Bool { @frames[0].alpha == win }
 
+// If a win has been seen, returns how many moves it can take after `best`.
+pub fn Search.win_within(self) -> Depth? {
+  if @has_seen_win() { @searched } else { none }
+}
+
 // Says whether `best` is fit to play.
 pub fn Search.has_move(self) -> Bool { @has_seen_win() or @searched >= @plan.min_depth }
 

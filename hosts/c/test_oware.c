@@ -27,6 +27,7 @@ static void follow(oware_View *lights, oware_Move move, const oware_Game *game) 
   oware_View view = oware_Game_view(game);
   EXPECT(memcmp(lights->pits.data, view.pits.data, 12) == 0);
   EXPECT(lights->child_store == view.child_store && lights->toy_store == view.toy_store);
+  EXPECT(view.toy_will_win || !lights->toy_will_win);
   *lights = view;
 }
 
@@ -85,6 +86,7 @@ static void play_game(oware_Level level, oware_Player first, uint32_t luck) {
   }
 
   EXPECT(lights.child_store + lights.toy_store == 48);
+  EXPECT(!lights.toy_will_win || lights.toy_store > 24);
 }
 
 int main(void) {
