@@ -3,12 +3,20 @@
 // stack.
 
 import ./board { Board, Column, row_size }
+import ./forced { can_force, shorter_wins_count }
 import ./score { Lean, Score, Taste, may_capture, score, win }
+
+part proofs/search
+
+must not panic
 
 // The most moves that a search can look ahead, counting both players'.
 pub const deepest = 32
 
 pub type Depth = u8 where it <= deepest
+
+// A Column that's stored in a byte.
+type Slot = u8 where it < row_size
 
 // How hard to think. A search always looks `min_depth` moves ahead. It then goes on until it has
 // looked `max_depth` ahead, or has taken `allowance` steps in all.
@@ -18,11 +26,11 @@ pub data Plan { min_depth: Depth, max_depth: Depth, allowance: u32, taste: Taste
 data Frame {
   board: Board,
   untried: [Bool; row_size],
-  // The move that was tried last.
-  trying: u8,
+  // The move that's being tried. It stays in `untried` until it has a score.
+  trying: Slot,
   // The move that last raised `alpha` at this depth, on this board or an earlier one. What was good
   // there is often good here, so it's tried first.
-  favorite: u8,
+  favorite: Slot,
   // The mover can already get this score.
   alpha: Score,
   // The other player won't come here if the mover can get this score.
@@ -30,7 +38,7 @@ data Frame {
 }
 
 pub type Search {
-  plan: Plan,
+  pub readonly plan: Plan,
   // The line runs from `frames[0]` to `frames[top]`.
   frames: [Frame; deepest],
   top: u8,
@@ -41,8 +49,28 @@ pub type Search {
   // The steps that are left of the plan's allowance.
   steps_left: u32,
 }
+  claim @top <= @searched and @top < deepest and @frames[0].beta == win
+  claim every at in 0..=@top {
+    @frames[at].is_sound(@searched + 1 - at, floor_of(@frames, at))
+  }
+  claim every at in 0..@top { @frames[at].leads_to(@frames[at + 1]) }
+  claim @root().is_legal(@frames[0].favorite)
+  // The passes that are finished missed no win.
+  claim not can_force(@root(), @root().turn, @searched)
+  // As far as they looked, the best move only loses if they all do.
+  claim every moves in 1..=@searched {
+    if can_force(@root().after(@frames[0].favorite), @root().turn.other(), moves - 1) {
+      can_force(@root(), @root().turn.other(), moves)
+    }
+  }
+
+// The board that a move is wanted for.
+pub spec fn Search.root(self) -> Board { @frames[0].board }
 
 pub fn Search.new(board: Board, take plan: Plan) -> Search {
+  proved require not board.is_over()
+  claim result.root() == board and result.plan.min_depth == (old plan).min_depth
+
   untried = board.legal_columns()
   first = untried.find(true) else panic("a game that isn't over has a legal move")
   root = Frame { board, untried, trying: 0, favorite: u8(first), alpha: -win, beta: win }
@@ -55,13 +83,35 @@ pub fn Search.new(board: Board, take plan: Plan) -> Search {
 // Returns the best move so far. Each pass tries it first, and only replaces it with one that scores
 // more, so a pass that's cut short still counts. If a pass finds that every move loses, this stays
 // the one that holds out longest.
-pub fn Search.best(self) -> Column { @frames[0].favorite }
+pub fn Search.best(self) -> Column {
+  claim @root().is_legal(result)
+
+  // It doesn't walk into a loss that it has looked far enough to see, unless every move does.
+  claim every moves in 1..=@searched {
+    if can_force(@root().after(result), @root().turn.other(), moves - 1) {
+      can_force(@root(), @root().turn.other(), moves)
+    }
+  }
+
+  @frames[0].favorite
+}
 
 // Says whether `best` forces a win, within `searched + 1` moves.
 pub fn Search.has_seen_win(self) -> Bool { @frames[0].alpha == win }
 
 // If a win has been seen, returns how many moves it can take after `best`.
 pub fn Search.win_within(self) -> Depth? {
+  claim if result is some(moves) { can_force(@root().after(@best()), @root().turn, moves) }
+
+  // Once it has a move, it has missed no win within the depth that it had to look.
+  claim every moves in 0..=max(@searched, @plan.min_depth) {
+    if @has_move() and can_force(@root(), @root().turn, moves) {
+      result is some(rest) and rest < moves
+    }
+  } by {
+    shorter_wins_count(@root(), @root().turn, @searched)
+  }
+
   if @has_seen_win() { @searched } else { none }
 }
 
@@ -74,6 +124,8 @@ pub fn Search.is_done(self) -> Bool {
 
 // Takes `budget` steps, or fewer if that finishes the search. Returns how many it took.
 pub fn Search.run(edit self, budget: u32) -> u32 {
+  claim @root() == (old self).root() and @plan.min_depth == old @plan.min_depth
+
   var steps: u32 = 0
   while steps < budget and not @is_done() {
     @step()
@@ -85,22 +137,27 @@ pub fn Search.run(edit self, budget: u32) -> u32 {
 
 // Tries one move, takes one back, or ends a pass.
 fn Search.step(edit self) {
+  proved require not @is_done()
+  claim @root() == (old self).root() and @plan.min_depth == old @plan.min_depth
+
   if @steps_left > 0 { @steps_left -= 1 }
 
   if @frames[@top].next_column() is some(column) {
     @try_move(column)
   } else if @top > 0 {
-    reply = @frames[@top].alpha
-    @top -= 1
-    @frames[@top].record(-reply)
+    @take_back()
   } else {
     @end_pass()
   }
 }
 
 fn Search.try_move(edit self, column: Column) {
+  proved require @searched < deepest
+    and @frames[@top].untried[column]
+    and @frames[@top].alpha < @frames[@top].beta
+  claim @root() == (old self).root() and @plan == old @plan
+
   edit frame = @frames[@top]
-  frame.untried[column] = false
   frame.trying = u8(column)
   board = frame.board.after(column)
   if @top == 0 { @lean = @plan.taste.lean(board) }
@@ -115,7 +172,24 @@ fn Search.try_move(edit self, column: Column) {
   }
 }
 
+fn Search.take_back(edit self) {
+  proved require @top > 0 and @frames[@top].is_finished()
+  claim @root() == (old self).root() and @plan == old @plan
+
+  reply = @frames[@top].alpha
+  prove @frames[@top - 1].fits(@searched + 2 - @top, -reply)
+  proof shorter_wins_count(@root().after(@frames[0].trying), @root().turn.other(), @searched)
+  @top -= 1
+  @frames[@top].record(-reply)
+}
+
 fn Search.end_pass(edit self) {
+  proved require @top == 0
+    and @searched < deepest
+    and @frames[0].is_finished()
+    and not @has_seen_win()
+  claim @root() == (old self).root() and @plan.min_depth == old @plan.min_depth
+
   @searched += 1
 
   // Looking further can't save a game that's lost.
@@ -130,12 +204,15 @@ fn Frame.open(edit self, board: Board, alpha: Score, beta: Score) {
 
 // Notes the score of the move that was being tried.
 fn Frame.record(edit self, score: Score) {
+  @untried[@trying] = false
   if score > @alpha { (@alpha, @favorite) = (score, @trying) }
 }
 
 // Returns the move to try next, or none if no other could matter. The sooner the best move comes,
 // the more of the search is pruned.
 fn Frame.next_column(self) -> Column? {
+  claim if result is some(column) { @alpha < @beta and @untried[column] } else { @is_finished() }
+
   if @alpha >= @beta { return none }
   if @untried[@favorite] { return @favorite }
 
