@@ -4,6 +4,7 @@
 // 11 to 0.
 
 import ./src/board { Board, Column, Ending, Pits, Player, Refusal, pit_count, row_size }
+import ./src/forced { can_force }
 import ./src/level { Level, hint_plan }
 import ./src/search { Depth, Search }
 import ./src/trace { Move }
@@ -22,6 +23,23 @@ pub type Game {
   // players'.
   win_within: Depth?,
 }
+  claim if @search is some(search) {
+    search.root() == @board and not @board.is_over()
+  } else {
+    @board.is_over()
+  }
+  // A win that the toy has seen is real, and it will look far enough to find it again.
+  claim if @win_within is some(moves) { can_force(@board, :toy, moves) }
+  claim if @win_within is some(moves) and @search is some(search) and @board.turn == :toy {
+    search.plan.min_depth >= moves
+  }
+  // It never lets go of that win, and each move brings it closer.
+  claim every pub method {
+    if old @win_within is some(before) {
+      @win_within is some(after)
+        and if @board == old @board { after == before } else { after < before }
+    }
+  }
 
 // What there is to show between moves.
 pub data View {
@@ -56,6 +74,14 @@ export fn Game.new(level: Level, first: Player, luck: u32) -> Game {
 }
 
 export fn Game.view(self) -> View {
+  claim result.pits == @board.pits and [result.child_store, result.toy_store] == @board.stores
+  claim result.turn == @board.turn and result.ending == @board.ending
+  claim every pit in 0..pit_count { result.playable[pit] == @board.allows(pit) }
+  claim result.toy_will_win == (@win_within is not none)
+  claim if result.toy_will_win and result.ending is not none {
+    result.toy_store > result.child_store
+  }
+
   var playable = [false; pit_count]
   for column, is_legal in @board.legal_columns() { playable[@board.turn.pit(column)] = is_legal }
 
@@ -72,6 +98,13 @@ export fn Game.view(self) -> View {
 
 // Plays the child's move. One that's refused changes nothing.
 export fn Game.play(edit self, pit: Int) -> Move fails Refusal {
+  claim succeeds == (old @board.turn == :child and (old @board).allows(pit))
+  claim if succeeds {
+    result.from == pit and is_played(result, old @board, @board)
+  } else {
+    self == old self
+  }
+
   if @board.refusal(:child, pit) is some(reason) { fail reason }
   @advance(pit, @win_within.map(moves => moves - 1))
 }
@@ -79,30 +112,57 @@ export fn Game.play(edit self, pit: Int) -> Move fails Refusal {
 // Thinks for at most `budget` steps, carrying on from the last call. A step tries one move or takes
 // one back. On the toy's turn this works toward `reply`, and on the child's toward `hint`.
 export fn Game.think(edit self, budget: u32) -> Thought {
-  edit search = @search else return Thought { steps: 0, progress: :done }
-  steps = search.run(budget)
-  progress: Progress = if search.is_done() {
-    :done
-  } else if search.has_move() {
-    :has_move
-  } else {
-    :no_move
-  }
+  claim @board == old @board and result.progress == @progress()
 
-  Thought { steps, progress }
+  steps = if edit @search is some(search) { search.run(budget) } else { 0 }
+  Thought { steps, progress: @progress() }
 }
 
 // Plays the toy's move. Call it when `think` says `done`, or to hurry the toy, `has_move`.
 export fn Game.reply(edit self) -> Move fails NoMove {
+  claim succeeds == (old self).has_move_for(:toy)
+  claim if succeeds { is_played(result, old @board, @board) } else { self == old self }
+
+  // If the toy can force a win within the moves that it has looked ahead, it takes that win.
+  claim if succeeds and old @search is some(search) {
+    if search.has_seen_win() or can_force(old @board, :toy, search.searched) {
+      @win_within is not none
+    }
+  }
+
   search = @ready_search(:toy)
   @advance(search.best(), search.win_within())
 }
 
 // Suggests a pit for the child, once `think` has a move on the child's turn. Thinking about a hint
 // has no effect on how the toy plays.
-export fn Game.hint(self) -> u8 fails NoMove { u8(@ready_search(:child).best()) }
+export fn Game.hint(self) -> u8 fails NoMove {
+  claim succeeds == @has_move_for(:child)
+  claim if succeeds { @board.allows(result) }
+
+  u8(@ready_search(:child).best())
+}
+
+// Says that `move` is legal, and that it's a true account of how `before` became `after`.
+spec fn is_played(move: Move, before: Board, after: Board) -> Bool {
+  before.allows(move.from)
+    and after == before.after(move.from % row_size)
+    and move.leads(before, after)
+}
+
+spec fn Game.has_move_for(self, player: Player) -> Bool {
+  not @board.is_over() and @board.turn == player and @progress() != :no_move
+}
+
+fn Game.progress(self) -> Progress {
+  search = @search else return :done
+  if search.is_done() { :done } else if search.has_move() { :has_move } else { :no_move }
+}
 
 fn Game.at(board: Board, level: Level, luck: u32, win_within: Depth? = none) -> Game {
+  proved require if win_within is some(moves) { can_force(board, :toy, moves) }
+  claim result.board == board and result.win_within == win_within
+
   if board.is_over() { return Game { level, luck, board, search: none, win_within } }
 
   var plan = hint_plan
@@ -125,6 +185,12 @@ fn Game.ready_search(self, player: Player) -> read Search fails NoMove {
 }
 
 fn Game.advance(edit self, column: Column, win_within: Depth?) -> Move {
+  proved require @board.is_legal(column)
+  proved require if win_within is some(moves) { can_force(@board.after(column), :toy, moves) }
+  claim is_played(result, old @board, @board) and result.from == (old @board).turn.pit(column)
+  claim @win_within == win_within and @board.turn != old @board.turn
+
+  prove @board.refusal(@board.turn, @board.turn.pit(column)) is none
   move = Move.of(@board, column)
   self = Game.at(@board.after(column), @level, @luck, win_within)
   move
