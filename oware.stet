@@ -3,10 +3,11 @@
 // The child owns pits 0 to 5, and the toy 6 to 11. Seeds are sown toward higher numbers, and from
 // 11 to 0.
 
+import cost
 import ./src/board { Board, Column, Ending, Pits, Player, Refusal, pit_count, row_size }
 import ./src/forced { can_force }
 import ./src/level { Level, hint_plan }
-import ./src/search { Depth, Search }
+import ./src/search { Depth, Search, steps_add_up }
 import ./src/trace { Move }
 
 must not panic
@@ -112,7 +113,10 @@ export fn Game.play(edit self, pit: Int) -> Move fails Refusal {
 // Thinks for at most `budget` steps, carrying on from the last call. A step tries one move or takes
 // one back. On the toy's turn this works toward `reply`, and on the child's toward `hint`.
 export fn Game.think(edit self, budget: u32) -> Thought {
-  claim @board == old @board and result.progress == @progress()
+  claim result.steps <= budget and cost.steps() <= 300 * result.steps + 100
+  claim result.steps == budget or result.progress == :done
+  claim result.progress == @progress()
+  claim @is_after_steps(old self, budget)
 
   steps = if edit @search is some(search) { search.run(budget) } else { 0 }
   Thought { steps, progress: @progress() }
@@ -148,6 +152,19 @@ spec fn is_played(move: Move, before: Board, after: Board) -> Bool {
   before.allows(move.from)
     and after == before.after(move.from % row_size)
     and move.leads(before, after)
+}
+
+// Says that this is the game `before`, after `count` more steps of thinking.
+pub spec fn Game.is_after_steps(self, before: Game, count: Int) -> Bool {
+  @level == before.level
+    and @luck == before.luck
+    and @board == before.board
+    and @win_within == before.win_within
+    and if before.search is some(search) {
+      @search == search.after_steps(count)
+    } else {
+      @search is none
+    }
 }
 
 spec fn Game.has_move_for(self, player: Player) -> Bool {
@@ -194,4 +211,21 @@ fn Game.advance(edit self, column: Column, win_within: Depth?) -> Move {
   move = Move.of(@board, column)
   self = Game.at(@board.after(column), @level, @luck, win_within)
   move
+}
+
+// However some thinking is sliced, it leaves the whole game the same, and so gives the same move.
+// This is only here to be proved.
+pub fn slicing_changes_nothing(game: Game, budgets: [u32], total: u32) -> Bool {
+  claim if budgets.sum() == total { result }
+
+  var sliced = copy game, whole = copy game
+  for done, budget in budgets {
+    invariant sliced.is_after_steps(game, budgets[..done].sum())
+
+    proof if game.search is some(search) { steps_add_up(search, budgets[..done].sum(), budget) }
+    _ = sliced.think(budget)
+  }
+
+  _ = whole.think(total)
+  sliced == whole
 }

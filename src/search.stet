@@ -2,6 +2,7 @@
 // keeps the line of play that it's exploring in an array, where a recursive one would use the
 // stack.
 
+import cost
 import ./board { Board, Column, row_size }
 import ./forced { can_force, shorter_wins_count }
 import ./score { Lean, Score, Taste, may_capture, score, win }
@@ -122,22 +123,36 @@ pub fn Search.is_done(self) -> Bool {
   @has_seen_win() or (@has_move() and (@searched >= @plan.max_depth or @steps_left == 0))
 }
 
+// The search after `count` steps, taken one at a time.
+pub spec fn Search.after_steps(self, count: Int) -> Search {
+  if count <= 0 { self } else { @after_steps(count - 1).stepped() }
+}
+
 // Takes `budget` steps, or fewer if that finishes the search. Returns how many it took.
 pub fn Search.run(edit self, budget: u32) -> u32 {
+  claim result == budget or (result < budget and @is_done())
+  claim self == (old self).after_steps(result) and self == (old self).after_steps(budget)
+  claim cost.steps() <= 300 * result + 10
   claim @root() == (old self).root() and @plan.min_depth == old @plan.min_depth
 
   var steps: u32 = 0
   while steps < budget and not @is_done() {
+    invariant self == (old self).after_steps(steps)
+
     @step()
     steps += 1
   }
 
+  proof steps_add_up(old self, steps, budget - steps)
+  proof done_stays_done(self, budget - steps)
   steps
 }
 
 // Tries one move, takes one back, or ends a pass.
 fn Search.step(edit self) {
   proved require not @is_done()
+  claim never panics
+  claim terminates
   claim @root() == (old self).root() and @plan.min_depth == old @plan.min_depth
 
   if @steps_left > 0 { @steps_left -= 1 }
