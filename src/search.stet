@@ -151,6 +151,7 @@ pub fn Search.run(edit self, budget: u32) -> u32 {
 // Tries one move, takes one back, or ends a pass.
 fn Search.step(edit self) {
   proved require not @is_done()
+  claim @is_ahead_of(old self)
   claim never panics
   claim terminates
   claim @root() == (old self).root() and @plan.min_depth == old @plan.min_depth

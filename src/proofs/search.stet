@@ -71,3 +71,55 @@ pub proof fn steps_add_up(search: Search, first: Int, second: Int) {
 proof fn done_stays_done(search: Search, count: Int) {
   claim if search.is_done() { search.after_steps(count) == search }
 }
+
+// The work that's left is a number in base 13. Its first digit is the passes that could still be
+// made, and each frame adds one for its untried moves, where a move in progress counts half.
+spec fn Search.work_left(self, frames: Int) -> Int {
+  claim result >= 0
+
+  if frames <= 0 { deepest - @searched } else { @work_left(frames - 1) * 13 + @digit(frames - 1) }
+}
+
+spec fn Search.digit(self, at: Int) -> Int {
+  claim 0 <= result <= 12
+
+  if not 0 <= at <= @top { return 0 }
+  2 * @frames[at].untried.count(is_untried => is_untried) - if at < @top { 1 } else { 0 }
+}
+
+// Says that the first digit to differ from `earlier`'s is smaller.
+spec fn Search.is_ahead_of(self, earlier: Search) -> Bool {
+  changed = min(@top, earlier.top)
+  @searched > earlier.searched
+    or (@searched == earlier.searched
+      and @digit(changed) < earlier.digit(changed)
+      and every at in 0..changed { @digit(at) == earlier.digit(at) })
+}
+
+proof fn less_is_left(later: Search, earlier: Search, frames: Int) {
+  require later.is_ahead_of(earlier)
+  claim if later.searched > earlier.searched or frames > min(later.top, earlier.top) {
+    later.work_left(frames) < earlier.work_left(frames)
+  } else {
+    later.work_left(frames) == earlier.work_left(frames)
+  }
+
+  if frames > 0 { less_is_left(later, earlier, frames - 1) }
+}
+
+// Given enough steps, every search ends with a move. This is only here to be proved.
+pub fn thinking_ends(start: Search) -> Bool {
+  claim terminates
+  claim result
+
+  var search = copy start
+  while not search.is_done() {
+    decreases search.work_left(deepest)
+
+    spec earlier = search
+    search.step()
+    proof less_is_left(search, earlier, deepest)
+  }
+
+  search.has_move()
+}
