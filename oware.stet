@@ -29,11 +29,17 @@ pub type Game {
   } else {
     @board.is_over()
   }
+  // However it's hurried, the toy looks at its own move, and above `beginner`, at the child's
+  // reply.
+  claim if @search is some(search) and @board.turn == :toy {
+    search.plan.min_depth >= if @level == :beginner { 1 } else { 2 }
+  }
   // A win that the toy has seen is real, and it will look far enough to find it again.
   claim if @win_within is some(moves) { can_force(@board, :toy, moves) }
   claim if @win_within is some(moves) and @search is some(search) and @board.turn == :toy {
     search.plan.min_depth >= moves
   }
+  claim every method { @level == old @level }
   // It never lets go of that win, and each move brings it closer.
   claim every pub method {
     if old @win_within is some(before) {
@@ -71,6 +77,9 @@ pub type NoMove = game_over | wrong_turn | still_thinking
 // Starts a game. `luck` varies the toy's play, so pass a different number each time, such as a
 // timer's count.
 export fn Game.new(level: Level, first: Player, luck: u32) -> Game {
+  claim result.level == level and result.board.turn == first and not result.board.is_over()
+  claim result.board.pits == [4; 12] and result.board.stores == [0, 0]
+
   Game.at(Board.new(first), level, luck)
 }
 
@@ -134,6 +143,16 @@ export fn Game.reply(edit self) -> Move fails NoMove {
     }
   }
 
+  // It never misses a winning move. Above `beginner`, it only lets the child win on the next move
+  // if nothing could stop that. (Where it has seen a win, the child can't win at all.)
+  claim if succeeds and can_force(old @board, :toy, 1) { @board.is_won_by(:toy) }
+  claim if succeeds
+      and @level != :beginner
+      and @win_within is none
+      and can_force(@board, :child, 1) {
+    can_force(old @board, :child, 2)
+  }
+
   search = @ready_search(:toy)
   @advance(search.best(), search.win_within())
 }
@@ -178,7 +197,7 @@ fn Game.progress(self) -> Progress {
 
 fn Game.at(board: Board, level: Level, luck: u32, win_within: Depth? = none) -> Game {
   proved require if win_within is some(moves) { can_force(board, :toy, moves) }
-  claim result.board == board and result.win_within == win_within
+  claim result.level == level and result.board == board and result.win_within == win_within
 
   if board.is_over() { return Game { level, luck, board, search: none, win_within } }
 
