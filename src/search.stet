@@ -137,6 +137,7 @@ pub fn Search.run(edit self, budget: u32) -> u32 {
 
   var steps: u32 = 0
   while steps < budget and not @is_done() {
+    // The array holds all of the search's state, so pausing here loses nothing.
     invariant self == (old self).after_steps(steps)
 
     @step()

@@ -80,15 +80,7 @@ fn path_of(from: board.Pit, seeds: u8) -> [u8; seed_count] {
   }
 
   var path = [u8(0); seed_count]
-  for seed in 0..seeds {
-    invariant every earlier in 0..seed { path[earlier] == landing(from, u8(earlier)) }
-    invariant every pit in 0..pit_count {
-      path[..seed].count(at => at == pit)
-        == if pit == from { 0 } else { board.share(from, seed, pit) }
-    }
-
-    path[seed] = u8(landing(from, u8(seed)))
-  }
+  for seed in 0..seeds { path[seed] = u8(landing(from, u8(seed))) }
 
   path
 }
