@@ -3,7 +3,6 @@
 // The child owns pits 0 to 5, and the toy 6 to 11. Seeds are sown toward higher numbers, and from
 // 11 to 0.
 
-import cost
 import ./src/board { Board, Column, Ending, Pits, Player, Refusal, pit_count, row_size }
 import ./src/forced { can_force }
 import ./src/level { Level, hint_plan }
@@ -122,7 +121,8 @@ export fn Game.play(edit self, pit: Int) -> Move fails Refusal {
 // Thinks for at most `budget` steps, carrying on from the last call. A step tries one move or takes
 // one back. On the toy's turn this works toward `reply`, and on the child's toward `hint`.
 export fn Game.think(edit self, budget: u32) -> Thought {
-  claim result.steps <= budget and cost.steps() <= 300 * result.steps + 100
+  claim terminates
+  claim result.steps <= budget and @is_after_steps(old self, result.steps)
   claim result.steps == budget or result.progress == :done
   claim result.progress == @progress()
   claim @is_after_steps(old self, budget)

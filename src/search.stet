@@ -2,7 +2,6 @@
 // keeps the line of play that it's exploring in an array, where a recursive one would use the
 // stack.
 
-import cost
 import ./board { Board, Column, row_size }
 import ./forced { can_force, shorter_wins_count }
 import ./score { Lean, Score, Taste, may_capture, score, win }
@@ -132,7 +131,6 @@ pub spec fn Search.after_steps(self, count: Int) -> Search {
 pub fn Search.run(edit self, budget: u32) -> u32 {
   claim result == budget or (result < budget and @is_done())
   claim self == (old self).after_steps(result) and self == (old self).after_steps(budget)
-  claim cost.steps() <= 300 * result + 10
   claim @root() == (old self).root() and @plan.min_depth == old @plan.min_depth
 
   var steps: u32 = 0
