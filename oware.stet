@@ -201,7 +201,7 @@ fn Game.at(board: Board, level: Level, luck: u32, win_within: Depth? = none) -> 
 
   if board.is_over() { return Game { level, luck, board, search: none, win_within } }
 
-  var plan = hint_plan
+  var plan = hint_plan(luck)
   if board.turn == :toy {
     plan = level.plan(luck)
 

@@ -131,3 +131,14 @@ test "a win that's been seen is carried through, even if the toy is then hurried
 
   expect long_wins >= 3
 }
+
+test "the first hint isn't the same in every game" {
+  var hints = Set<u8>()
+  for luck in 0..8 {
+    var game = Game.new(:easy, :child, u32(luck))
+    game.think_it_through()
+    hints.add(game.hint())
+  }
+
+  expect hints.size > 1
+}

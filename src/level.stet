@@ -7,6 +7,9 @@ must not panic
 
 pub type Level = beginner | easy | medium | hardest
 
+// A whim that only decides between moves that are nearly equal.
+const tie_breaker = 3
+
 // The easy levels never blunder at random, which is what looks silly. They play as a kind teacher
 // would: they take their own captures, and like to leave one for the child.
 pub fn Level.plan(self, luck: u32) -> Plan {
@@ -24,15 +27,16 @@ pub fn Level.plan(self, luck: u32) -> Plan {
       taste = Taste { whim: seed_worth, greed: seed_worth, luck }
       Plan { min_depth: 2, max_depth: 2, allowance: 0, taste }
     }
-    // This whim only decides between moves that are nearly equal.
     :hardest => Plan {
       min_depth: 2,
       max_depth: deepest,
       allowance: 200_000,
-      taste: Taste { whim: 3, luck },
+      taste: Taste { whim: tie_breaker, luck },
     }
   }
 }
 
 // A hint is the same on every level. It's stronger than `medium`, and quicker than `hardest`.
-pub const hint_plan = Plan { min_depth: 2, max_depth: 8, allowance: 20_000, taste: Taste {} }
+pub fn hint_plan(luck: u32) -> Plan {
+  Plan { min_depth: 2, max_depth: 8, allowance: 20_000, taste: Taste { whim: tie_breaker, luck } }
+}
