@@ -2,12 +2,12 @@
 
 ## Open questions
 SPEC.md is a brief, so these were decided here. The owner may want them otherwise.
-- **Which oware?** Abapa, the tournament game. A move that would capture all of the other row (a
-  grand slam) may be played, but captures nothing.
-- **How do endless games end?** After 60 moves in a row with no capture, 30 by each player, each
-  keeps the seeds in their own row.
 - **Which processor does the toy have?** Stet only builds for 64-bit processors, so this assumes
   one. It has no target for a 32-bit microcontroller.
+- **Which oware?** Abapa, the tournament game, with the house rules in README.md.
+- **Who decides when the toy has thought enough?** The level does, and the firmware may stop it
+  sooner. If hurrying would lose a win that the toy has seen, the win comes first: it has no move
+  until it has found that win again. Each slice still keeps to its budget.
 
 ## Rules that must always hold
 1. **The buttons never freeze.** A slice of thinking never takes more steps than it was given, and
@@ -19,3 +19,12 @@ SPEC.md is a brief, so these were decided here. The owner may want them otherwis
 5. **The lights tell the truth.** Following a move's trace turns the old board into the new one.
 6. **Every game ends.**
 7. **A child can beat the easy levels, and they don't look silly.**
+
+## Other rules
+- The same level, luck, moves and thinking always give the same game.
+- Thinking about a hint has no effect on the toy. A win only counts as seen if the toy saw it on its
+  own turn.
+- A hint is equally strong on every level, and takes at most 20,000 steps.
+- With only one legal move, the toy hardly thinks, unless it's following a forced win.
+- When every move loses, the toy picks the one that holds out longest. It never resigns.
+- The level is fixed for the whole game.

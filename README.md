@@ -1,3 +1,81 @@
 # Pocket Oware Opponent
 An oware opponent for a handheld toy's C firmware. It thinks in short slices, so the buttons and
-lights keep working while it picks a move.
+lights keep working while it picks a move. It keeps the board, traces each seed's path for the
+lights, and offers hints. A game is one 1 KB struct, the code is about 13 KB, and it needs no heap.
+It builds for 64-bit processors only.
+
+## Build it and play
+    stet release oware.stet --lib c --freestanding -o out
+    cc -O2 -iquote out hosts/c/toy.c out/oware_rt.c out/liboware.a -o out/toy
+    out/toy easy
+
+Type 1 to 6 to play a pit, or h for a hint, and then Enter. hosts/c/toy.c is a small firmware with
+one loop, and out/oware.h describes each call.
+
+## Call it
+```c
+#include <stdio.h>
+#include "oware.h"
+
+int main(void) {
+  static oware_Game game;
+  oware_Game_new(oware_Level_hardest, oware_Player_child, /* luck */ 7, &game);
+
+  oware_MoveOrRefusal played = oware_Game_play(&game, 2);
+  if (played.kind != oware_MoveOrRefusal_ok) return 1;  // played.failed says why.
+
+  while (oware_Game_think(&game, 500).progress != oware_Progress_done) {
+    // See to the buttons, the lights and the battery.
+  }
+
+  oware_MoveOrNoMove reply = oware_Game_reply(&game);
+  if (reply.kind != oware_MoveOrNoMove_ok) return 1;
+  for (int seed = 0; seed < reply.ok.seeds; seed++) {
+    printf("A seed goes from pit %d to pit %d.\n", reply.ok.from, reply.ok.path.data[seed]);
+  }
+}
+```
+- The child has pits 0 to 5, and the toy 6 to 11. `oware_Game_view` shows the board.
+- A step tries one move or takes one back. It averages under 50 ns on a desktop processor, so time
+  some on the toy to choose a budget. The other calls don't search.
+- To hurry the toy, call `reply` as soon as `think` says `has_move`. That takes fewer than 60
+  steps. But once the toy has seen a forced win, it has no move until it has found that win again,
+  which can take as long as a whole move's thinking, or longer.
+- On the child's turn, `think` works on a hint, which `oware_Game_hint` gives. Skip both if no hint
+  is wanted.
+
+| Level | How it plays | Steps a move | A simulated child who… | wins |
+|-|-|-|-|-|
+| beginner | Takes its captures, leaves some for the child, and doesn't defend | Under 10 | spots half of the captures | 53% |
+| easy | The same, but guards against large captures and a loss | Under 60 | spots every capture | 45% |
+| medium | Looks at the child's reply, and gives nothing away on purpose | Under 60 | also looks at the toy's reply | 17% |
+| hardest | Looks about 12 moves ahead, counting both players' | 200,000 | only follows hints | about 5% |
+
+## House rules
+This is abapa oware, where the first to capture 25 seeds wins. A move that would capture all of the
+other row is allowed, but captures nothing. The game also ends when an empty row can't be fed, or
+after 60 moves in a row with no capture. However it ends, each player keeps the seeds in their own
+row, and the larger store wins.
+
+## What's proved
+- `think` never takes more steps than its budget. Any slicing of the same total leaves the whole
+  game the same, and so gives the same move. Given enough steps, every search ends with a move.
+- The child's move is accepted exactly when it's legal, including the duty to feed, and a refused
+  one changes nothing. Every reply and hint is legal. No seed appears or vanishes, and every game
+  ends.
+- A win that the toy sees is a real forced win, and it misses none within the depth that it has
+  finished searching. From then on each of its moves keeps that win and brings it closer, however
+  it's hurried.
+- Every level takes a win that's one move away. Above beginner, the toy only leaves the child a
+  winning move if it has no choice, or has seen a forced win of its own.
+- Following a move's trace turns the old pits and stores into the new ones.
+- No call panics. `oware_Game_new` does trap if its level or player isn't one of the constants.
+
+## What's only tested
+- That a capture takes just the right pits, and that a game ends at just the right moment. Random
+  games are compared with a plain model of the rules. The proofs about wins take those as given.
+- That where no win or loss is in sight, the search picks a move that plain minimax ranks first.
+- How strong the levels and hints are. They were tuned against simulated children, not real ones.
+- The C interface, by whole games in hosts/c/test_oware.c.
+
+How long a step takes was only measured.

@@ -101,7 +101,7 @@ pub fn capture(edit pits: Pits, last: Pit, victim: Player) -> Int {
 pub type Refusal = game_over | wrong_turn | no_such_pit | not_your_pit | empty_pit | must_feed
 
 // Why a game ended: a player captured more than half of the seeds, a player with no seeds couldn't
-// be fed, or nobody captured for `quiet_limit` moves.
+// be fed, or nobody captured for 60 moves.
 pub type Ending = majority | starved | endless
 
 pub type Board {
