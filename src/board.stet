@@ -72,10 +72,27 @@ pub fn row_seeds(pits: Pits, player: Player) -> Int {
   seeds
 }
 
+// Says that `pit` is in the unbroken run of twos and threes that ends at `last`, in the row that
+// starts at `row`.
+spec fn is_in_run(pits: Pits, last: Int, row: Int, pit: Int) -> Bool {
+  0 <= row <= pit <= last < row + 6 <= 12 and every at in pit..=last { 2 <= pits[at] <= 3 }
+}
+
+// The rule book's version: the whole run is captured, provided that it leaves the victim a seed.
+pub spec fn is_captured(pits: Pits, last: Int, victim: Player, pit: Int) -> Bool {
+  row = if victim == :child { 0 } else { 6 }
+  is_in_run(pits, last, row, pit)
+    and any spared in row..row + 6 { pits[spared] > 0 and not is_in_run(pits, last, row, spared) }
+}
+
 // Takes what's captured from `victim` by a sowing that ended in `last`, and returns how many seeds
 // that is. It's the unbroken run of twos and threes in the victim's row that ends there.
 pub fn capture(edit pits: Pits, last: Pit, victim: Player) -> Int {
   claim result >= 0 and pits.sum() + result == (old pits).sum()
+  claim every pit in 0..pit_count {
+    pits[pit] == if is_captured(old pits, last, victim, pit) { 0 } else { old pits[pit] }
+  }
+
   claim every pit in 0..pit_count {
     pits[pit] == old pits[pit]
       or (pits[pit] == 0 and owner(pit) == victim and old pits[pit] is 2 | 3)

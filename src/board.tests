@@ -28,6 +28,12 @@ test "a capture stays in the victim's row" {
   expect pits == [0, 0, 0, 0, 2, 2, 0, 0, 1, 0, 0, 0]
 }
 
+test "a capture can take five pits, if the sixth has a seed" {
+  var pits: Pits = [0, 0, 0, 0, 0, 0, 1, 3, 3, 3, 3, 3]
+  expect capture(edit pits, 11, :toy) == 15
+  expect pits == [0, 0, 0, 0, 0, 0, 1, 0, 0, 0, 0, 0]
+}
+
 test "a grand slam captures nothing" {
   var pits: Pits = [2, 3, 0, 0, 0, 0, 1, 0, 0, 0, 0, 0]
   expect capture(edit pits, 1, :child) == 0
@@ -51,6 +57,25 @@ pub fn legal_moves(board: Board) -> List<Column> {
 
 pub fn random_move(board: Board, edit rng: random.Rng) -> Column {
   rng.choice(legal_moves(board)) else panic("a game that isn't over has a legal move")
+}
+
+// Sets up a game of a kind that random play seldom reaches, such as one with a large heap, a row of
+// ones and twos, an empty row, or a long time since the last capture.
+pub fn odd_board(edit rng: random.Rng, turn: Player) -> Board {
+  loop {
+    var pits: Pits = [0; pit_count]
+    for player in Player.all {
+      most = rng.below(4)
+      for column in 0..row_size { pits[player.pit(column)] = u8(max(most - rng.below(2), 0)) }
+    }
+
+    pits[rng.below(pit_count)] += u8(rng.below(if rng.chance(0.5) { 36 } else { 7 }))
+    stored = seed_count - row_seeds(pits, :child) - row_seeds(pits, :toy)
+    child_store = rng.below(25)
+    if 0 <= stored - child_store <= 24 and playable(pits, turn).has(true) {
+      return set_up(pits, u8(child_store), turn, u8(min(rng.below(80), 59)))
+    }
+  }
 }
 
 test "a pit is refused with the reason" {
@@ -130,8 +155,16 @@ fn Model.is_over(self) -> Bool {
   @theirs >= 25 or @quiet == 60 or [0, 1, 2, 3, 4, 5].all(from => @play(from) is none)
 }
 
-test "random games follow the rule book" (seed: u32, first: Player) {
-  var rng = random.new(seed), board = Board.new(first), model = Model { pits: List.filled(12, 4) }
+// Plays random moves from `start` to the end of the game, on both the board and the model.
+fn expect_rule_book_game(start: Board, edit rng: random.Rng) {
+  var board = copy start
+  var model = Model {
+    pits: List.filled_by(12, pit => Int(start.pits[(start.turn.pit(0) + pit) % 12])),
+    mine: start.store(start.turn),
+    theirs: start.store(start.turn.other()),
+    quiet: start.quiet_moves,
+  }
+
   while not model.is_over() {
     expect not board.is_over()
     expect board.store(board.turn) == model.mine and board.store(board.turn.other()) == model.theirs
@@ -151,4 +184,15 @@ test "random games follow the rule book" (seed: u32, first: Player) {
   expect board.is_over()
   expect board.store(board.turn) == model.mine + model.pits[..6].sum()
   expect board.store(board.turn.other()) == model.theirs + model.pits[6..].sum()
+}
+
+test "random games follow the rule book" (seed: u32, first: Player) {
+  var rng = random.new(seed)
+  expect Board.new(first) == set_up([4; 12], 0, first)
+  expect_rule_book_game(Board.new(first), edit rng)
+}
+
+test "games from odd boards follow the rule book" (seed: u32, first: Player) {
+  var rng = random.new(seed)
+  for _ in 0..10 { expect_rule_book_game(odd_board(edit rng, first), edit rng) }
 }
