@@ -55,7 +55,8 @@ int main(void) {
 This is abapa oware, where the first to capture 25 seeds wins. A move that would capture all of the
 other row is allowed, but captures nothing. The game also ends when an empty row can't be fed, or
 after 60 moves in a row with no capture. However it ends, each player keeps the seeds in their own
-row, and the larger store wins.
+row, and the larger store wins. If a game ends for two of those reasons at once, `view` gives the one
+that comes first here.
 
 ## What's proved
 - `think` never takes more steps than its budget. Any slicing of the same total leaves the whole

@@ -135,6 +135,9 @@ pub type Board {
   // Nobody is ever stuck without a move.
   claim @ending is not none or playable(@pits, @turn).has(true)
   claim if @ending is none { @quiet_moves < quiet_limit } else { @pits.sum() == 0 }
+  // Nobody who has captured 25 seeds has to play on, and a game never ends by majority without one.
+  claim if @ending is none { @stores[0] < 25 and @stores[1] < 25 }
+  claim if @ending == :majority { @stores[0] >= 25 or @stores[1] >= 25 }
 
 pub fn Board.new(first: Player) -> Board {
   Board { pits: [4; pit_count], stores: [0, 0], turn: first, quiet_moves: 0, ending: none }
@@ -145,6 +148,8 @@ pub fn Board.store(self, player: Player) -> Int { @stores[Int(player)] }
 pub fn Board.is_over(self) -> Bool { @ending is not none }
 
 pub fn Board.is_won_by(self, player: Player) -> Bool {
+  claim result == (@ending is not none and @stores[if player == :child { 0 } else { 1 }] >= 25)
+
   @is_over() and @store(player) > @store(player.other())
 }
 
@@ -155,12 +160,28 @@ pub fn Board.is_legal(self, column: Column) -> Bool { @legal_columns()[column] }
 
 // The rule book's version: a move is from one of the mover's own pits that has seeds, and once
 // they're sown, the other player has some.
+spec fn is_allowed(pits: Pits, mover: Player, pit: Int) -> Bool {
+  (own_row, other_row) = if mover == :child { (0, 6) } else { (6, 0) }
+  own_row <= pit < own_row + 6
+    and pits[pit] > 0
+    and any fed in other_row..other_row + 6 { pits[fed] + share(pit, pits[pit], fed) > 0 }
+}
+
 pub spec fn Board.allows(self, pit: Int) -> Bool {
-  (own_row, other_row) = if @turn == :child { (0, 6) } else { (6, 0) }
-  not @is_over()
-    and own_row <= pit < own_row + 6
-    and @pits[pit] > 0
-    and any fed in other_row..other_row + 6 { @pits[fed] + share(pit, @pits[pit], fed) > 0 }
+  @ending is none and is_allowed(@pits, @turn, pit)
+}
+
+// The rule book's version of when a game ends. If two reasons apply, the first is given.
+spec fn ending_of(
+  pits: Pits,
+  child_store: Int,
+  toy_store: Int,
+  turn: Player,
+  quiet_moves: Int,
+) -> Ending? {
+  if child_store >= 25 or toy_store >= 25 { return :majority }
+  if every pit in 0..12 { not is_allowed(pits, turn, pit) } { return :starved }
+  if quiet_moves >= 60 { :endless } else { none }
 }
 
 // The most moves that the game can still take.
@@ -213,6 +234,10 @@ pub fn Board.after(self, column: Column) -> Board {
 // Any pit that has seeds may be played, except that when the other row is empty, they have to
 // reach it.
 fn playable(pits: Pits, player: Player) -> [Bool; row_size] {
+  claim every column in 0..row_size {
+    result[column] == is_allowed(pits, player, player.pit(column))
+  }
+
   must_feed = row_seeds(pits, player.other()) == 0
   var columns = [false; row_size]
   for column in 0..row_size {
@@ -223,6 +248,8 @@ fn playable(pits: Pits, player: Player) -> [Bool; row_size] {
 }
 
 fn find_ending(pits: Pits, stores: [u8; 2], turn: Player, quiet_moves: u8) -> Ending? {
+  claim result == ending_of(pits, stores[0], stores[1], turn, quiet_moves)
+
   if max(stores[0], stores[1]) > seed_count / 2 { return :majority }
   if not playable(pits, turn).has(true) { return :starved }
   if quiet_moves >= quiet_limit { :endless } else { none }

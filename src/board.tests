@@ -122,6 +122,16 @@ test "a capture on the 60th move keeps the game going" {
   expect board.after(0).ending == :endless
 }
 
+test "a row that can't be fed is the reason that's given, even on the 60th move" {
+  board = set_up([0, 0, 0, 0, 0, 1, 0, 2, 1, 0, 0, 0], 22, :child, 59).after(5)
+  expect board.ending == :starved and board.stores == [22, 26]
+}
+
+test "a 25th seed is the reason that's given, even if a row can't be fed" {
+  board = set_up([0, 0, 0, 0, 0, 1, 1, 2, 0, 0, 0, 0], 23, :child).after(5)
+  expect board.ending == :majority and board.stores == [25, 23]
+}
+
 // The rules as a rule book words them, with the board turned so that the mover's row comes first.
 data Model { pits: List<Int>, mine: Int = 0, theirs: Int = 0, quiet: Int = 0 }
 
