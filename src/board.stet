@@ -5,6 +5,8 @@
 //     toy     11 10  9  8  7  6
 //     child    0  1  2  3  4  5
 
+part rule_book
+
 must not panic
 
 pub const row_size = 6
@@ -38,13 +40,6 @@ pub fn owner(pit: Pit) -> Player {
 // that it started from, so a lap has 11 pits.
 pub fn landing(from: Pit, seed: u8) -> Pit { (from + 1 + seed % (pit_count - 1)) % pit_count }
 
-// How many of a handful of seeds from `from` another pit gets: one for each full lap, and one more
-// if the last lap reaches it.
-pub spec fn share(from: Int, seeds: Int, pit: Int) -> Int {
-  distance = if pit > from { pit - from } else { pit + 12 - from }
-  (seeds + 11 - distance) / 11
-}
-
 // Empties a pit, and drops its seeds one by one into the pits that follow.
 pub fn sow(edit pits: Pits, from: Pit) {
   proved require pits.sum() <= seed_count
@@ -70,19 +65,6 @@ pub fn row_seeds(pits: Pits, player: Player) -> Int {
   var seeds = 0
   for column in 0..row_size { seeds += pits[player.pit(column)] }
   seeds
-}
-
-// Says that `pit` is in the unbroken run of twos and threes that ends at `last`, in the row that
-// starts at `row`.
-spec fn is_in_run(pits: Pits, last: Int, row: Int, pit: Int) -> Bool {
-  0 <= row <= pit <= last < row + 6 <= 12 and every at in pit..=last { 2 <= pits[at] <= 3 }
-}
-
-// The rule book's version: the whole run is captured, provided that it leaves the victim a seed.
-pub spec fn is_captured(pits: Pits, last: Int, victim: Player, pit: Int) -> Bool {
-  row = if victim == :child { 0 } else { 6 }
-  is_in_run(pits, last, row, pit)
-    and any spared in row..row + 6 { pits[spared] > 0 and not is_in_run(pits, last, row, spared) }
 }
 
 // Takes what's captured from `victim` by a sowing that ended in `last`, and returns how many seeds
@@ -157,32 +139,6 @@ pub fn Board.is_won_by(self, player: Player) -> Bool {
 pub fn Board.legal_columns(self) -> [Bool; row_size] { playable(@pits, @turn) }
 
 pub fn Board.is_legal(self, column: Column) -> Bool { @legal_columns()[column] }
-
-// The rule book's version: a move is from one of the mover's own pits that has seeds, and once
-// they're sown, the other player has some.
-spec fn is_allowed(pits: Pits, mover: Player, pit: Int) -> Bool {
-  (own_row, other_row) = if mover == :child { (0, 6) } else { (6, 0) }
-  own_row <= pit < own_row + 6
-    and pits[pit] > 0
-    and any fed in other_row..other_row + 6 { pits[fed] + share(pit, pits[pit], fed) > 0 }
-}
-
-pub spec fn Board.allows(self, pit: Int) -> Bool {
-  @ending is none and is_allowed(@pits, @turn, pit)
-}
-
-// The rule book's version of when a game ends. If two reasons apply, the first is given.
-spec fn ending_of(
-  pits: Pits,
-  child_store: Int,
-  toy_store: Int,
-  turn: Player,
-  quiet_moves: Int,
-) -> Ending? {
-  if child_store >= 25 or toy_store >= 25 { return :majority }
-  if every pit in 0..12 { not is_allowed(pits, turn, pit) } { return :starved }
-  if quiet_moves >= 60 { :endless } else { none }
-}
 
 // The most moves that the game can still take.
 pub spec fn Board.moves_left(self) -> Int {

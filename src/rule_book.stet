@@ -1,0 +1,49 @@
+// The rules as a rule book words them, for the claims about the board. None of this is built. It
+// has its own numbers, so that a slip in the code's constants doesn't change both.
+part of board
+
+// How many of a handful of seeds from `from` another pit gets: one for each full lap, and one more
+// if the last lap reaches it.
+pub spec fn share(from: Int, seeds: Int, pit: Int) -> Int {
+  distance = if pit > from { pit - from } else { pit + 12 - from }
+  (seeds + 11 - distance) / 11
+}
+
+// Says that `pit` is in the unbroken run of twos and threes that ends at `last`, in the row that
+// starts at `row`.
+spec fn is_in_run(pits: Pits, last: Int, row: Int, pit: Int) -> Bool {
+  0 <= row <= pit <= last < row + 6 <= 12 and every at in pit..=last { 2 <= pits[at] <= 3 }
+}
+
+// The whole run is captured, provided that it leaves the victim a seed.
+pub spec fn is_captured(pits: Pits, last: Int, victim: Player, pit: Int) -> Bool {
+  row = if victim == :child { 0 } else { 6 }
+  is_in_run(pits, last, row, pit)
+    and any spared in row..row + 6 { pits[spared] > 0 and not is_in_run(pits, last, row, spared) }
+}
+
+// A move is from one of the mover's own pits that has seeds, and once
+// they're sown, the other player has some.
+spec fn is_allowed(pits: Pits, mover: Player, pit: Int) -> Bool {
+  (own_row, other_row) = if mover == :child { (0, 6) } else { (6, 0) }
+  own_row <= pit < own_row + 6
+    and pits[pit] > 0
+    and any fed in other_row..other_row + 6 { pits[fed] + share(pit, pits[pit], fed) > 0 }
+}
+
+pub spec fn Board.allows(self, pit: Int) -> Bool {
+  @ending is none and is_allowed(@pits, @turn, pit)
+}
+
+// Why a game ends, if it does. If two reasons apply, the first is given.
+spec fn ending_of(
+  pits: Pits,
+  child_store: Int,
+  toy_store: Int,
+  turn: Player,
+  quiet_moves: Int,
+) -> Ending? {
+  if child_store >= 25 or toy_store >= 25 { return :majority }
+  if every pit in 0..12 { not is_allowed(pits, turn, pit) } { return :starved }
+  if quiet_moves >= 60 { :endless } else { none }
+}
