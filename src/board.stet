@@ -38,7 +38,11 @@ pub fn owner(pit: Pit) -> Player {
 
 // Returns the pit where a seed from `from` lands, counting the seeds from 0. Sowing skips the pit
 // that it started from, so a lap has 11 pits.
-pub fn landing(from: Pit, seed: u8) -> Pit { (from + 1 + seed % (pit_count - 1)) % pit_count }
+pub fn landing(from: Pit, seed: u8) -> Pit {
+  claim result != from and share(from, seed + 1, result) > share(from, seed, result)
+
+  (from + 1 + seed % (pit_count - 1)) % pit_count
+}
 
 // Empties a pit, and drops its seeds one by one into the pits that follow.
 pub fn sow(edit pits: Pits, from: Pit) {
@@ -162,6 +166,7 @@ pub fn Board.refusal(self, player: Player, pit: Int) -> Refusal? {
 pub fn Board.after(self, column: Column) -> Board {
   proved require @is_legal(column)
   claim result.turn == @turn.other()
+  claim @becomes(if @turn == :child { column } else { column + 6 }, result)
 
   // Every game ends.
   claim 0 <= result.moves_left() < @moves_left()
@@ -173,7 +178,9 @@ pub fn Board.after(self, column: Column) -> Board {
   from = @turn.pit(column)
   turn = @turn.other()
   sow(edit pits, from)
+  prove pits == @sown(from)
   captured = capture(edit pits, landing(from, @pits[from] - 1), turn)
+  prove pits == @left(from)
   stores[Int(@turn)] += u8(captured)
   quiet_moves: u8 = if captured > 0 { 0 } else { @quiet_moves + 1 }
 

@@ -47,3 +47,47 @@ spec fn ending_of(
   if every pit in 0..12 { not is_allowed(pits, turn, pit) } { return :starved }
   if quiet_moves >= 60 { :endless } else { none }
 }
+
+// The pits once the seeds in `from` are sown.
+pub spec fn Board.sown(self, from: Pit) -> Pits {
+  var pits = @pits
+  for pit in 0..12 {
+    pits[pit] = if pit == from { 0 } else { u8(@pits[pit] + share(from, @pits[from], pit)) }
+  }
+
+  pits
+}
+
+// The pits once the seeds in `from` are sown, and any capture is taken.
+pub spec fn Board.left(self, from: Pit) -> Pits {
+  if @pits[from] == 0 { return @pits }
+  sown = @sown(from)
+  last = landing(from, @pits[from] - 1)
+  victim: Player = if @turn == :child { :toy } else { :child }
+  var pits = sown
+  for pit in 0..12 {
+    if is_captured(sown, last, victim, pit) { pits[pit] = 0 }
+  }
+
+  pits
+}
+
+// Says that `next` is the board after a move from `from`. What's captured goes to the mover, and if
+// the game ends, each player keeps their own row.
+pub spec fn Board.becomes(self, from: Pit, next: Board) -> Bool {
+  left = @left(from)
+  won = @pits.sum() - left.sum()
+  child_store = @stores[0] + if @turn == :child { won } else { 0 }
+  toy_store = @stores[1] + if @turn == :toy { won } else { 0 }
+
+  next.turn != @turn
+    and next.quiet_moves == (if won > 0 { 0 } else { @quiet_moves + 1 })
+    and next.ending == ending_of(left, child_store, toy_store, next.turn, next.quiet_moves)
+    and if next.ending is none {
+      next.pits == left and next.stores[0] == child_store and next.stores[1] == toy_store
+    } else {
+      next.pits == [0; 12]
+        and next.stores[0] == child_store + left[..6].sum()
+        and next.stores[1] == toy_store + left[6..].sum()
+    }
+}
