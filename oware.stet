@@ -170,7 +170,9 @@ export fn Game.hint(self) -> u8 fails NoMove {
 spec fn is_played(move: Move, before: Board, after: Board) -> Bool {
   before.allows(move.from)
     and after == before.after(move.from % row_size)
+    and before.becomes(move.from, after)
     and move.leads(before, after)
+    and move.is_exact(before)
 }
 
 // Says that this is the game `before`, after `count` more steps of thinking.

@@ -45,18 +45,31 @@ pub spec fn Move.leads(self, before: Board, after: Board) -> Bool {
       == @swept[6..].sum() + (if @player == :toy { @captured.sum() } else { 0 })
 }
 
+// Says that the lights show just the rule book's captures as captures, and that the path has
+// nothing after its last seed.
+pub spec fn Move.is_exact(self, before: Board) -> Bool {
+  @from < 12
+    and every pit in 0..12 {
+      @captured[pit] == before.sown(@from)[pit] - before.left(@from)[pit]
+    }
+    and every seed in @seeds..48 { @path[seed] == 0 }
+}
+
 pub fn Move.of(before: Board, column: Column) -> Move {
   proved require before.is_legal(column)
   claim result.from == before.turn.pit(column)
   claim result.leads(before, before.after(column))
+  claim result.is_exact(before)
 
   from = before.turn.pit(column)
   seeds = before.pits[from]
 
   var sown = before.pits
   sow(edit sown, from)
+  prove sown == before.sown(from)
   var left = sown
   _ = capture(edit left, landing(from, seeds - 1), before.turn.other())
+  prove left == before.left(from)
 
   Move {
     player: before.turn,
@@ -78,6 +91,8 @@ fn path_of(from: board.Pit, seeds: u8) -> [u8; seed_count] {
     result[..seeds].count(at => at == pit)
       == if pit == from { 0 } else { board.share(from, seeds, pit) }
   }
+
+  claim every seed in seeds..seed_count { result[seed] == 0 }
 
   var path = [u8(0); seed_count]
   for seed in 0..seeds { path[seed] = u8(landing(from, u8(seed))) }
