@@ -6,7 +6,7 @@
 import ./src/board { Board, Column, Ending, Pits, Player, Refusal, pit_count, row_size }
 import ./src/forced { can_force }
 import ./src/level { Level, hint_plan }
-import ./src/search { Depth, Search, steps_add_up }
+import ./src/search { Depth, Plan, Search, steps_add_up }
 import ./src/trace { Move }
 
 must not panic
@@ -28,6 +28,8 @@ pub type Game {
   } else {
     @board.is_over()
   }
+  // The toy plays at the level that the game was started with, and a hint is the same on all.
+  claim if @search is some(search) { search.plan == @plan() }
   // However it's hurried, the toy looks at its own move, and above `beginner`, at the child's
   // reply.
   claim if @search is some(search) and @board.turn == :toy {
@@ -38,7 +40,7 @@ pub type Game {
   claim if @win_within is some(moves) and @search is some(search) and @board.turn == :toy {
     search.plan.min_depth >= moves
   }
-  claim every method { @level == old @level }
+  claim every method { @level == old @level and @luck == old @luck }
   // It never lets go of that win, and each move brings it closer.
   claim every pub method {
     if old @win_within is some(before) {
@@ -76,7 +78,8 @@ pub type NoMove = game_over | wrong_turn | still_thinking
 // Starts a game. `luck` varies the toy's play, so pass a different number each time, such as a
 // timer's count.
 export fn Game.new(level: Level, first: Player, luck: u32) -> Game {
-  claim result.level == level and result.board.turn == first and not result.board.is_over()
+  claim result.level == level and result.luck == luck
+  claim result.board.turn == first and not result.board.is_over()
   claim result.board.pits == [4; 12] and result.board.stores == [0, 0]
 
   Game.at(Board.new(first), level, luck)
@@ -188,6 +191,13 @@ pub spec fn Game.is_after_steps(self, before: Game, count: Int) -> Bool {
     }
 }
 
+// How the next move should be thought about.
+spec fn Game.plan(self) -> Plan {
+  if @board.turn == :child { return hint_plan(@luck) }
+  plan = @level.plan(@luck)
+  Plan { ..plan, min_depth: max(plan.min_depth, @win_within else 0) }
+}
+
 spec fn Game.has_move_for(self, player: Player) -> Bool {
   not @board.is_over() and @board.turn == player and @progress() != :no_move
 }
@@ -199,7 +209,8 @@ fn Game.progress(self) -> Progress {
 
 fn Game.at(board: Board, level: Level, luck: u32, win_within: Depth? = none) -> Game {
   proved require if win_within is some(moves) { can_force(board, :toy, moves) }
-  claim result.level == level and result.board == board and result.win_within == win_within
+  claim result.level == level and result.luck == luck
+  claim result.board == board and result.win_within == win_within
 
   if board.is_over() { return Game { level, luck, board, search: none, win_within } }
 

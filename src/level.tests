@@ -1,5 +1,6 @@
 import random
-import ./board { Board, Column, legal_moves, random_move, set_up }
+import /oware { Game }
+import ./board { Board, Column, Player, legal_moves, random_move, set_up }
 import ./search { Search, board_near_end }
 import ./trace { Move }
 
@@ -36,31 +37,43 @@ fn Child.choose(self, board: Board, edit rng: random.Rng) -> Column {
   best else panic("a game that isn't over has a legal move")
 }
 
+// Lets the toy think until it's done, as firmware would, and returns the column that it plays.
+fn toy_move(edit game: Game) -> Column {
+  _ = game.think(u32.max_value())
+  game.reply().from % 6
+}
+
 // Returns how many games the child wins. They take turns to go first.
 fn child_wins(child: Child, level: Level, games: Int) -> Int {
   var wins = 0
-  for game in 0..games {
-    var rng = random.new(game), board = Board.new(if game % 2 == 0 { :child } else { :toy })
+  for luck in 0..games {
+    first: Player = if luck % 2 == 0 { :child } else { :toy }
+    var rng = random.new(luck), game = Game.new(level, first, u32(luck)), board = Board.new(first)
     while not board.is_over() {
-      board = board.after(
-        if board.turn == :toy {
-          choose(board, level, u32(game))
-        } else {
-          child.choose(board, edit rng)
-        }
-      )
+      column = if board.turn == :toy {
+        toy_move(edit game)
+      } else {
+        game.play(child.choose(board, edit rng)).from
+      }
+
+      board = board.after(column)
     }
 
-    if board.is_won_by(:child) { wins += 1 }
+    if game.view().child_store > 24 { wins += 1 }
   }
 
   wins
 }
 
-test "each easy level is a fair match for some child" {
-  expect 40 <= child_wins(:dreamy, :beginner, 200) / 2 <= 70
-  expect 35 <= child_wins(:eager, :easy, 200) / 2 <= 65
-  expect 10 <= child_wins(:careful, :medium, 200) / 2 <= 40
+test "each easy level is a fair match for some child, as README.md's table says" {
+  expect 48 <= child_wins(:dreamy, :beginner, 200) / 2 <= 58
+  expect 40 <= child_wins(:eager, :easy, 200) / 2 <= 50
+  expect 12 <= child_wins(:careful, :medium, 200) / 2 <= 22
+}
+
+test "each easy level is harder than the one before" {
+  expect child_wins(:eager, :beginner, 100) > child_wins(:eager, :easy, 100) + 20
+  expect child_wins(:eager, :easy, 100) > child_wins(:eager, :medium, 100) + 20
 }
 
 test "pressing buttons at random seldom wins" {
@@ -71,8 +84,13 @@ test "the hardest level beats a careful child" { expect child_wins(:careful, :ha
 
 test "the toy doesn't always open with the same move" {
   level = each(Level.all)
-  openings = List.filled_by(8, luck => choose(Board.new(:toy), level, u32(luck)))
-  expect Set.of(openings).size > 1
+  var openings = Set<Column>()
+  for luck in 0..8 {
+    var game = Game.new(level, :toy, u32(luck))
+    openings.add(toy_move(edit game))
+  }
+
+  expect openings.size > 1
 }
 
 test "every level takes a win that's one move away" (seed: u32, level: Level) {

@@ -46,6 +46,8 @@ pub type Search {
   lean: Lean,
   // The depth of the last pass that was finished.
   pub readonly searched: Depth,
+  // The plan's `max_depth`, or less if looking that far would be no use.
+  max_depth: Depth,
   // The steps that are left of the plan's allowance.
   steps_left: u32,
 }
@@ -67,17 +69,25 @@ pub type Search {
 // The board that a move is wanted for.
 pub spec fn Search.root(self) -> Board { @frames[0].board }
 
-pub fn Search.new(board: Board, take plan: Plan) -> Search {
+pub fn Search.new(board: Board, plan: Plan) -> Search {
   proved require not board.is_over()
-  claim result.root() == board and result.plan.min_depth == (old plan).min_depth
+  claim result.root() == board and result.plan == plan
 
   untried = board.legal_columns()
   first = untried.find(true) else panic("a game that isn't over has a legal move")
   root = Frame { board, untried, trying: 0, favorite: u8(first), alpha: -win, beta: win }
 
   // With only one move, there's nothing to keep the child waiting for.
-  if untried.count(is_legal => is_legal) == 1 { plan.max_depth = plan.min_depth }
-  Search { plan, frames: [root; deepest], top: 0, lean: 0, searched: 0, steps_left: plan.allowance }
+  max_depth = if untried.count(is_legal => is_legal) == 1 { plan.min_depth } else { plan.max_depth }
+  Search {
+    plan,
+    frames: [root; deepest],
+    top: 0,
+    lean: 0,
+    searched: 0,
+    max_depth,
+    steps_left: plan.allowance,
+  }
 }
 
 // Returns the best move so far. Each pass tries it first, and only replaces it with one that scores
@@ -119,7 +129,7 @@ pub fn Search.win_within(self) -> Depth? {
 pub fn Search.has_move(self) -> Bool { @has_seen_win() or @searched >= @plan.min_depth }
 
 pub fn Search.is_done(self) -> Bool {
-  @has_seen_win() or (@has_move() and (@searched >= @plan.max_depth or @steps_left == 0))
+  @has_seen_win() or (@has_move() and (@searched >= @max_depth or @steps_left == 0))
 }
 
 // The search after `count` steps, taken one at a time.
@@ -131,7 +141,7 @@ pub spec fn Search.after_steps(self, count: Int) -> Search {
 pub fn Search.run(edit self, budget: u32) -> u32 {
   claim result == budget or (result < budget and @is_done())
   claim self == (old self).after_steps(result) and self == (old self).after_steps(budget)
-  claim @root() == (old self).root() and @plan.min_depth == old @plan.min_depth
+  claim @root() == (old self).root() and @plan == old @plan
 
   var steps: u32 = 0
   while steps < budget and not @is_done() {
@@ -153,7 +163,7 @@ fn Search.step(edit self) {
   claim @is_ahead_of(old self)
   claim never panics
   claim terminates
-  claim @root() == (old self).root() and @plan.min_depth == old @plan.min_depth
+  claim @root() == (old self).root() and @plan == old @plan
 
   if @steps_left > 0 { @steps_left -= 1 }
 
@@ -170,6 +180,7 @@ fn Search.try_move(edit self, column: Column) {
   proved require @searched < deepest
     and @frames[@top].untried[column]
     and @frames[@top].alpha < @frames[@top].beta
+  claim @is_ahead_of(old self)
   claim @root() == (old self).root() and @plan == old @plan
 
   edit frame = @frames[@top]
@@ -189,6 +200,7 @@ fn Search.try_move(edit self, column: Column) {
 
 fn Search.take_back(edit self) {
   proved require @top > 0 and @frames[@top].is_finished()
+  claim @is_ahead_of(old self)
   claim @root() == (old self).root() and @plan == old @plan
 
   reply = @frames[@top].alpha
@@ -203,12 +215,13 @@ fn Search.end_pass(edit self) {
     and @searched < deepest
     and @frames[0].is_finished()
     and not @has_seen_win()
-  claim @root() == (old self).root() and @plan.min_depth == old @plan.min_depth
+  claim @is_ahead_of(old self)
+  claim @root() == (old self).root() and @plan == old @plan
 
   @searched += 1
 
   // Looking further can't save a game that's lost.
-  if @frames[0].alpha == -win { @plan.max_depth = @searched }
+  if @frames[0].alpha == -win { @max_depth = @searched }
   @frames[0].untried = @frames[0].board.legal_columns()
   @frames[0].alpha = -win
 }
