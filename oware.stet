@@ -40,6 +40,8 @@ pub type Game {
   claim if @win_within is some(moves) and @search is some(search) and @board.turn == :toy {
     search.plan.min_depth >= moves
   }
+  // Only the hardest level sees a long win.
+  claim if @win_within is some(moves) and @level != :hardest { moves <= 1 }
   claim every method { @level == old @level and @luck == old @luck }
   // It never lets go of that win, and each move brings it closer.
   claim every pub method {
@@ -129,6 +131,14 @@ export fn Game.think(edit self, budget: u32) -> Thought {
   claim result.steps == budget or result.progress == :done
   claim result.progress == @progress()
   claim @is_after_steps(old self, budget)
+  claim if (old self).progress() == :done { result.steps == 0 and self == old self }
+
+  // Nobody waits for longer than README.md says.
+  claim if not @is_following_long_win() {
+    result.steps <= @step_limit()
+      and (budget < @step_limit() or result.progress == :done)
+      and (budget < 59 or result.progress != :no_move)
+  }
 
   steps = if edit @search is some(search) { search.run(budget) } else { 0 }
   Thought { steps, progress: @progress() }
@@ -198,6 +208,17 @@ spec fn Game.plan(self) -> Plan {
   Plan { ..plan, min_depth: max(plan.min_depth, @win_within else 0) }
 }
 
+spec fn Game.is_following_long_win(self) -> Bool {
+  @level == :hardest and @board.turn == :toy and @win_within is not none
+}
+
+// The most steps that a move or a hint may take. These are README.md's numbers, and not the plans'.
+spec fn Game.step_limit(self) -> Int {
+  if @board.turn == :toy and @level == :beginner { return 9 }
+  if @board.has_one_move() { return 59 }
+  if @board.turn == :child { 20_000 } else if @level == :hardest { 200_000 } else { 59 }
+}
+
 spec fn Game.has_move_for(self, player: Player) -> Bool {
   not @board.is_over() and @board.turn == player and @progress() != :no_move
 }
@@ -209,6 +230,7 @@ fn Game.progress(self) -> Progress {
 
 fn Game.at(board: Board, level: Level, luck: u32, win_within: Depth? = none) -> Game {
   proved require if win_within is some(moves) { can_force(board, :toy, moves) }
+  proved require if win_within is some(moves) and level != :hardest { moves <= 1 }
   claim result.level == level and result.luck == luck
   claim result.board == board and result.win_within == win_within
 
@@ -236,6 +258,7 @@ fn Game.ready_search(self, player: Player) -> read Search fails NoMove {
 fn Game.advance(edit self, column: Column, win_within: Depth?) -> Move {
   proved require @board.is_legal(column)
   proved require if win_within is some(moves) { can_force(@board.after(column), :toy, moves) }
+  proved require if win_within is some(moves) and @level != :hardest { moves <= 1 }
   claim is_played(result, old @board, @board) and result.from == (old @board).turn.pit(column)
   claim @win_within == win_within and @board.turn != old @board.turn
 

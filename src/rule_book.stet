@@ -35,6 +35,8 @@ pub spec fn Board.allows(self, pit: Int) -> Bool {
   @ending is none and is_allowed(@pits, @turn, pit)
 }
 
+pub spec fn Board.has_one_move(self) -> Bool { @legal_columns().count(is_legal => is_legal) == 1 }
+
 // Why a game ends, if it does. If two reasons apply, the first is given.
 spec fn ending_of(
   pits: Pits,

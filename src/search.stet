@@ -65,6 +65,10 @@ pub type Search {
       can_force(@root(), @root().turn.other(), moves)
     }
   }
+  // It keeps within its plan, and doesn't dwell on a lone move.
+  claim @steps_left <= @plan.allowance and @max_depth <= max(@plan.min_depth, @plan.max_depth)
+  claim if @has_seen_win() { @searched < max(@plan.min_depth, @plan.max_depth) }
+  claim if @root().has_one_move() { @max_depth <= @plan.min_depth }
 
 // The board that a move is wanted for.
 pub spec fn Search.root(self) -> Board { @frames[0].board }
@@ -112,6 +116,7 @@ pub fn Search.has_seen_win(self) -> Bool { @frames[0].alpha == win }
 // If a win has been seen, returns how many moves it can take after `best`.
 pub fn Search.win_within(self) -> Depth? {
   claim if result is some(moves) { can_force(@root().after(@best()), @root().turn, moves) }
+  claim if result is some(moves) { moves < max(@plan.min_depth, @plan.max_depth) }
 
   // Once it has a move, it has missed no win within the depth that it had to look.
   claim every moves in 0..=max(@searched, @plan.min_depth) {
@@ -143,10 +148,27 @@ pub fn Search.run(edit self, budget: u32) -> u32 {
   claim self == (old self).after_steps(result) and self == (old self).after_steps(budget)
   claim @root() == (old self).root() and @plan == old @plan
 
+  // A plan that only has to look one or two moves ahead soon has a move, and keeps to its
+  // allowance.
+  spec quick = if (old @plan).min_depth <= 1 { 7 } else { 56 }
+  spec most = if (old self).root().has_one_move() {
+    quick
+  } else {
+    max(quick, (old @plan).allowance)
+  }
+
+  claim if @plan.min_depth <= 2 and budget >= quick { @has_move() }
+  claim if @plan.min_depth <= 2 { result <= most and (budget < most or @is_done()) }
+  claim if (old self).is_done() { result == 0 }
+
   var steps: u32 = 0
   while steps < budget and not @is_done() {
     // The array holds all of the search's state, so pausing here loses nothing.
     invariant self == (old self).after_steps(steps)
+    invariant @steps_left == max(old @steps_left - steps, 0)
+    invariant if @plan.min_depth <= 2 {
+      @steps_to_move() <= max(quick - steps, 0) and steps <= most
+    }
 
     @step()
     steps += 1
@@ -160,7 +182,8 @@ pub fn Search.run(edit self, budget: u32) -> u32 {
 // Tries one move, takes one back, or ends a pass.
 fn Search.step(edit self) {
   proved require not @is_done()
-  claim @is_ahead_of(old self)
+  claim @is_ahead_of(old self) and @is_nearer_a_move(old self)
+  claim @steps_left == max(old @steps_left - 1, 0)
   claim never panics
   claim terminates
   claim @root() == (old self).root() and @plan == old @plan
@@ -177,10 +200,10 @@ fn Search.step(edit self) {
 }
 
 fn Search.try_move(edit self, column: Column) {
-  proved require @searched < deepest
+  proved require @searched < max(@plan.min_depth, @max_depth)
     and @frames[@top].untried[column]
     and @frames[@top].alpha < @frames[@top].beta
-  claim @is_ahead_of(old self)
+  claim @is_ahead_of(old self) and @is_nearer_a_move(old self)
   claim @root() == (old self).root() and @plan == old @plan
 
   edit frame = @frames[@top]
@@ -199,8 +222,10 @@ fn Search.try_move(edit self, column: Column) {
 }
 
 fn Search.take_back(edit self) {
-  proved require @top > 0 and @frames[@top].is_finished()
-  claim @is_ahead_of(old self)
+  proved require @top > 0
+    and @searched < max(@plan.min_depth, @max_depth)
+    and @frames[@top].is_finished()
+  claim @is_ahead_of(old self) and @is_nearer_a_move(old self)
   claim @root() == (old self).root() and @plan == old @plan
 
   reply = @frames[@top].alpha
@@ -212,10 +237,10 @@ fn Search.take_back(edit self) {
 
 fn Search.end_pass(edit self) {
   proved require @top == 0
-    and @searched < deepest
+    and @searched < max(@plan.min_depth, @max_depth)
     and @frames[0].is_finished()
     and not @has_seen_win()
-  claim @is_ahead_of(old self)
+  claim @is_ahead_of(old self) and @is_nearer_a_move(old self)
   claim @root() == (old self).root() and @plan == old @plan
 
   @searched += 1

@@ -72,6 +72,24 @@ proof fn done_stays_done(search: Search, count: Int) {
   claim if search.is_done() { search.after_steps(count) == search }
 }
 
+// For a plan that has to look at most two moves ahead, the most steps that it can still take to do
+// that. The first pass takes a step for each move. The second also tries up to six replies to each,
+// and takes the move back. Each takes one more step to end.
+spec fn Search.steps_to_move(self) -> Int {
+  if @searched >= @plan.min_depth { return 0 }
+  moves = @frames[0].untried.count(is_untried => is_untried)
+  replies = @frames[1].untried.count(is_untried => is_untried)
+  if @searched == 0 {
+    return moves + 1 + if @plan.min_depth == 1 { 0 } else { 6 * 8 + 1 }
+  }
+
+  if @top == 0 { moves * 8 + 1 } else { replies + 1 + (moves - 1) * 8 + 1 }
+}
+
+spec fn Search.is_nearer_a_move(self, earlier: Search) -> Bool {
+  if @plan.min_depth <= 2 { @steps_to_move() <= max(earlier.steps_to_move() - 1, 0) }
+}
+
 // The work that's left is a number in base 13. Its first digit is the passes that could still be
 // made, and each frame adds one for its untried moves, where a move in progress counts half.
 spec fn Search.work_left(self, frames: Int) -> Int {
