@@ -4,7 +4,7 @@
 // 11 to 0.
 
 import ./src/board { Board, Column, Ending, Pits, Player, Refusal, pit_count, row_size }
-import ./src/forced { can_force }
+import ./src/forced { can_force, is_settled }
 import ./src/level { Level, hint_plan }
 import ./src/search { Depth, Plan, Search, steps_add_up }
 import ./src/trace { Move }
@@ -81,7 +81,7 @@ pub type NoMove = game_over | wrong_turn | still_thinking
 // timer's count.
 export fn Game.new(level: Level, first: Player, luck: u32) -> Game {
   claim result.level == level and result.luck == luck
-  claim result.board.turn == first and not result.board.is_over()
+  claim result.board.turn == first and not result.board.is_over() and result.is_fresh()
   claim result.board.pits == [4; 12] and result.board.stores == [0, 0]
 
   Game.at(Board.new(first), level, luck)
@@ -114,7 +114,7 @@ export fn Game.view(self) -> View {
 export fn Game.play(edit self, pit: Int) -> Move fails Refusal {
   claim succeeds == (old @board.turn == :child and (old @board).allows(pit))
   claim if succeeds {
-    result.from == pit and is_played(result, old @board, @board)
+    result.from == pit and is_played(result, old @board, @board) and @is_fresh()
   } else {
     self == old self
   }
@@ -140,6 +140,17 @@ export fn Game.think(edit self, budget: u32) -> Thought {
       and (budget < 59 or result.progress != :no_move)
   }
 
+  // The hardest level and a hint take all of those steps, unless they run out of things to find
+  // out.
+  claim if (old self).is_fresh() and result.progress == :done and @search is some(search) {
+    (depth, is_thorough) = if @board.turn == :child { (8, true) } else { (32, @level == :hardest) }
+    if is_thorough {
+      result.steps >= @step_limit()
+        or search.searched >= depth
+        or is_settled(@board, search.searched + 1)
+    }
+  }
+
   steps = if edit @search is some(search) { search.run(budget) } else { 0 }
   Thought { steps, progress: @progress() }
 }
@@ -147,7 +158,11 @@ export fn Game.think(edit self, budget: u32) -> Thought {
 // Plays the toy's move. Call it when `think` says `done`, or to hurry the toy, `has_move`.
 export fn Game.reply(edit self) -> Move fails NoMove {
   claim succeeds == (old self).has_move_for(:toy)
-  claim if succeeds { is_played(result, old @board, @board) } else { self == old self }
+  claim if succeeds {
+    is_played(result, old @board, @board) and @is_fresh()
+  } else {
+    self == old self
+  }
 
   // If the toy can force a win within the moves that it has looked ahead, it takes that win.
   claim if succeeds and old @search is some(search) {
@@ -208,6 +223,11 @@ spec fn Game.plan(self) -> Plan {
   Plan { ..plan, min_depth: max(plan.min_depth, @win_within else 0) }
 }
 
+// Says that no thinking has been done on the next move.
+spec fn Game.is_fresh(self) -> Bool {
+  if not @board.is_over() { @search == Search.new(@board, @plan()) }
+}
+
 spec fn Game.is_following_long_win(self) -> Bool {
   @level == :hardest and @board.turn == :toy and @win_within is not none
 }
@@ -232,7 +252,7 @@ fn Game.at(board: Board, level: Level, luck: u32, win_within: Depth? = none) -> 
   proved require if win_within is some(moves) { can_force(board, :toy, moves) }
   proved require if win_within is some(moves) and level != :hardest { moves <= 1 }
   claim result.level == level and result.luck == luck
-  claim result.board == board and result.win_within == win_within
+  claim result.board == board and result.win_within == win_within and result.is_fresh()
 
   if board.is_over() { return Game { level, luck, board, search: none, win_within } }
 
@@ -260,7 +280,7 @@ fn Game.advance(edit self, column: Column, win_within: Depth?) -> Move {
   proved require if win_within is some(moves) { can_force(@board.after(column), :toy, moves) }
   proved require if win_within is some(moves) and @level != :hardest { moves <= 1 }
   claim is_played(result, old @board, @board) and result.from == (old @board).turn.pit(column)
-  claim @win_within == win_within and @board.turn != old @board.turn
+  claim @win_within == win_within and @board.turn != old @board.turn and @is_fresh()
 
   prove @board.refusal(@board.turn, @board.turn.pit(column)) is none
   move = Move.of(@board, column)

@@ -142,3 +142,35 @@ test "the first hint isn't the same in every game" {
 
   expect hints.size > 1
 }
+
+test "the first move takes as many steps as README.md says" {
+  level = each(Level.all)
+  var game = Game.new(level, :toy, 0)
+  thought = game.think(u32.max_value())
+  expect thought.progress == :done
+  match level {
+    :beginner => expect thought.steps < 10
+    :easy | :medium => expect 10 <= thought.steps < 60
+    :hardest => expect thought.steps == 200_000
+  }
+}
+
+test "a hint is the same on every level, and takes at most 20,000 steps" {
+  var game = Game.new(each(Level.all), :child, 1), beginner = Game.new(:beginner, :child, 1)
+  expect game.think(u32.max_value()) == Thought { steps: 20_000, progress: :done }
+  beginner.think_it_through()
+  expect game.hint() == beginner.hint()
+}
+
+// No claim can see how well the search prunes, but a search that prunes badly doesn't get as far.
+test "the hardest level is usually working on its 12th move ahead when it stops" {
+  set_time_limit(120s)
+  var game = Game.new(:hardest, :child, 1), depths = List<Int>()
+  for _ in 0..40 {
+    game.think_it_through()
+    if game.board.turn == :toy and game.search is some(search) { depths.push(search.searched + 1) }
+    _ = if game.board.turn == :child { game.play(game.hint()) } else { game.reply() }
+  }
+
+  expect depths.sum() >= 12 * depths.size and depths.size == 20
+}

@@ -21,6 +21,11 @@ pub spec fn can_force(board: Board, player: Player, moves: Int) -> Bool {
   }
 }
 
+// Says that there's only one legal move, or that someone can force a win within `moves` moves.
+pub spec fn is_settled(board: Board, moves: Int) -> Bool {
+  board.has_one_move() or can_force(board, :child, moves) or can_force(board, :toy, moves)
+}
+
 proof fn more_moves_keep_a_win(board: Board, player: Player, fewer: Int, more: Int) {
   claim if fewer <= more and can_force(board, player, fewer) { can_force(board, player, more) }
   decreases max(fewer, 0)

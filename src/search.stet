@@ -3,7 +3,7 @@
 // stack.
 
 import ./board { Board, Column, row_size }
-import ./forced { can_force, shorter_wins_count }
+import ./forced { can_force, is_settled, shorter_wins_count }
 import ./score { Lean, Score, Taste, may_capture, score, win }
 
 part proofs/search
@@ -49,7 +49,7 @@ pub type Search {
   // The plan's `max_depth`, or less if looking that far would be no use.
   max_depth: Depth,
   // The steps that are left of the plan's allowance.
-  steps_left: u32,
+  pub readonly steps_left: u32,
 }
   claim @top <= @searched and @top < deepest and @frames[0].beta == win
   claim every at in 0..=@top {
@@ -69,13 +69,17 @@ pub type Search {
   claim @steps_left <= @plan.allowance and @max_depth <= max(@plan.min_depth, @plan.max_depth)
   claim if @has_seen_win() { @searched < max(@plan.min_depth, @plan.max_depth) }
   claim if @root().has_one_move() { @max_depth <= @plan.min_depth }
+  // It only settles for less than its plan if it has no choice of move, or they all lose.
+  claim @max_depth == @plan.max_depth
+    or @root().has_one_move()
+    or can_force(@root(), @root().turn.other(), @max_depth)
 
 // The board that a move is wanted for.
 pub spec fn Search.root(self) -> Board { @frames[0].board }
 
 pub fn Search.new(board: Board, plan: Plan) -> Search {
   proved require not board.is_over()
-  claim result.root() == board and result.plan == plan
+  claim result.root() == board and result.plan == plan and result.steps_left == plan.allowance
 
   untried = board.legal_columns()
   first = untried.find(true) else panic("a game that isn't over has a legal move")
@@ -137,6 +141,10 @@ pub fn Search.is_done(self) -> Bool {
   @has_seen_win() or (@has_move() and (@searched >= @max_depth or @steps_left == 0))
 }
 
+pub spec fn Search.has_reason_to_stop(self) -> Bool {
+  @steps_left == 0 or @searched >= @plan.max_depth or is_settled(@root(), @searched + 1)
+}
+
 // The search after `count` steps, taken one at a time.
 pub spec fn Search.after_steps(self, count: Int) -> Search {
   if count <= 0 { self } else { @after_steps(count - 1).stepped() }
@@ -160,6 +168,10 @@ pub fn Search.run(edit self, budget: u32) -> u32 {
   claim if @plan.min_depth <= 2 and budget >= quick { @has_move() }
   claim if @plan.min_depth <= 2 { result <= most and (budget < most or @is_done()) }
   claim if (old self).is_done() { result == 0 }
+
+  // It doesn't stop while it has steps left and something to find out.
+  claim @steps_left == max(old @steps_left - result, 0)
+  claim if @is_done() { @has_reason_to_stop() } by { only_stops_for_a_reason(self) }
 
   var steps: u32 = 0
   while steps < budget and not @is_done() {

@@ -84,3 +84,18 @@ test "a win is the quickest one, and a loss is the slowest" (seed: u32, back: Sh
     if chosen_score == -win { expect best_score == -win }
   }
 }
+
+test "the search stops once it sees that every move loses" {
+  plan = Plan { min_depth: 2, max_depth: deepest, allowance: 5000, taste: Taste {} }
+  var lost_games = 0
+  for seed in 0..400 {
+    board = board_near_end(u32(seed), 1)
+    if legal_moves(board).size == 1 or minimax(board, 2) != -win { continue }
+
+    var search = Search.new(board, plan)
+    expect search.run(5000) < 60 and search.searched == 2
+    lost_games += 1
+  }
+
+  expect lost_games >= 10
+}

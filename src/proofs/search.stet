@@ -72,6 +72,14 @@ proof fn done_stays_done(search: Search, count: Int) {
   claim if search.is_done() { search.after_steps(count) == search }
 }
 
+proof fn only_stops_for_a_reason(search: Search) {
+  claim if search.is_done() { search.has_reason_to_stop() }
+
+  root = search.root()
+  shorter_wins_count(root, root.turn.other(), search.searched + 1)
+  prove if search.has_seen_win() { can_force(root, root.turn, search.searched + 1) }
+}
+
 // For a plan that has to look at most two moves ahead, the most steps that it can still take to do
 // that. The first pass takes a step for each move. The second also tries up to six replies to each,
 // and takes the move back. Each takes one more step to end.
