@@ -42,14 +42,10 @@ pub type Game {
   }
   // Only the hardest level sees a long win.
   claim if @win_within is some(moves) and @level != :hardest { moves <= 1 }
-  claim every method { @level == old @level and @luck == old @luck }
-  // It never lets go of that win, and each move brings it closer.
-  claim every pub method {
-    if old @win_within is some(before) {
-      @win_within is some(after)
-        and if @board == old @board { after == before } else { after < before }
-    }
-  }
+  // These two are proved for each method, including any that's added later. oware.h lists them as
+  // not proved all the same, so each export that edits a game repeats them.
+  claim every method { @keeps_settings_of(old self) }
+  claim every pub method { @keeps_win_of(old self) }
 
 // What there is to show between moves.
 pub data View {
@@ -112,6 +108,7 @@ export fn Game.view(self) -> View {
 
 // Plays the child's move. One that's refused changes nothing.
 export fn Game.play(edit self, pit: Int) -> Move fails Refusal {
+  claim @keeps_settings_of(old self) and @keeps_win_of(old self)
   claim succeeds == (old @board.turn == :child and (old @board).allows(pit))
   claim if succeeds {
     result.from == pit and is_played(result, old @board, @board) and @is_fresh()
@@ -127,6 +124,7 @@ export fn Game.play(edit self, pit: Int) -> Move fails Refusal {
 // one back. On the toy's turn this works toward `reply`, and on the child's toward `hint`.
 export fn Game.think(edit self, budget: u32) -> Thought {
   claim terminates
+  claim @keeps_settings_of(old self) and @keeps_win_of(old self)
   claim result.steps <= budget and @is_after_steps(old self, result.steps)
   claim result.steps == budget or result.progress == :done
   claim result.progress == @progress()
@@ -157,6 +155,7 @@ export fn Game.think(edit self, budget: u32) -> Thought {
 
 // Plays the toy's move. Call it when `think` says `done`, or to hurry the toy, `has_move`.
 export fn Game.reply(edit self) -> Move fails NoMove {
+  claim @keeps_settings_of(old self) and @keeps_win_of(old self)
   claim succeeds == (old self).has_move_for(:toy)
   claim if succeeds {
     is_played(result, old @board, @board) and @is_fresh()
@@ -201,6 +200,16 @@ spec fn is_played(move: Move, before: Board, after: Board) -> Bool {
     and before.becomes(move.from, after)
     and move.leads(before, after)
     and move.is_exact(before)
+}
+
+spec fn Game.keeps_settings_of(self, before: Game) -> Bool {
+  @level == before.level and @luck == before.luck
+}
+
+// Says that the toy hasn't let go of a win that it had seen, and that a move has brought it closer.
+spec fn Game.keeps_win_of(self, before: Game) -> Bool {
+  earlier = before.win_within else return true
+  @win_within is some(now) and if @board == before.board { now == earlier } else { now < earlier }
 }
 
 // Says that this is the game `before`, after `count` more steps of thinking.
