@@ -180,6 +180,13 @@ export fn Game.reply(edit self) -> Move fails NoMove {
     can_force(old @board, :child, 2)
   }
 
+  // It plays the search's choice. As far as it has looked, that only loses as soon as it must.
+  claim if succeeds and old @search is some(search) {
+    result.from == search.best() + 6 and every moves in 1..=search.searched {
+      if can_force(@board, :child, moves - 1) { can_force(old @board, :child, moves) }
+    }
+  }
+
   search = @ready_search(:toy)
   @advance(search.best(), search.win_within())
 }
@@ -189,6 +196,7 @@ export fn Game.reply(edit self) -> Move fails NoMove {
 export fn Game.hint(self) -> u8 fails NoMove {
   claim succeeds == @has_move_for(:child)
   claim if succeeds { @board.allows(result) }
+  claim if succeeds and @search is some(search) { result == search.best() }
 
   u8(@ready_search(:child).best())
 }
@@ -312,4 +320,16 @@ pub fn slicing_changes_nothing(game: Game, budgets: [u32], total: u32) -> Bool {
 
   _ = whole.think(total)
   sliced == whole
+}
+
+// However long a hint was thought about, the child's move leaves the whole game the same. This is
+// only here to be proved.
+pub fn hints_change_nothing(game: Game, budget: u32, pit: Int) -> Bool {
+  claim result
+
+  var helped = copy game, alone = copy game
+  _ = helped.think(budget)
+  _ = alone.play(pit) catch _ { return true }
+  _ = helped.play(pit) catch _ { return false }
+  helped == alone
 }

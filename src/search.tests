@@ -99,3 +99,16 @@ test "the search stops once it sees that every move loses" {
 
   expect lost_games >= 10
 }
+
+test "a pass that's cut short only ever improves the move" (seed: u32, back: u8, taste: Taste) {
+  board = board_near_end(seed, back % 64)
+  var search = Search.new(board, Plan { min_depth: 4, max_depth: 4, allowance: 0, taste })
+  while not search.is_done() {
+    (before, depth) = (search.best(), search.searched + 1)
+    _ = search.run(1)
+    if search.best() != before {
+      expect move_score(board, search.best(), depth, taste)
+        > move_score(board, before, depth, taste)
+    }
+  }
+}
