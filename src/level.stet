@@ -14,8 +14,9 @@ const tie_breaker = 3
 // would: they take their own captures, and like to leave one for the child.
 pub fn Level.plan(self, luck: u32) -> Plan {
   match self {
+    // Its greed outweighs its whim and kindness, even if a capture sows 18 seeds across.
     :beginner => {
-      taste = Taste { whim: seed_worth, greed: 4 * seed_worth, kindness: 2 * seed_worth, luck }
+      taste = Taste { whim: seed_worth, greed: 5 * seed_worth, kindness: 2 * seed_worth, luck }
       Plan { min_depth: 1, max_depth: 1, allowance: 0, taste }
     }
     // This sees the child's reply, and its kindness is only worth a small capture.

@@ -1,6 +1,6 @@
 import random
 import /oware { Game }
-import ./board { Board, Column, Player, legal_moves, random_move, set_up }
+import ./board { Board, Column, Player, legal_moves, odd_board, random_move, set_up }
 import ./search { Search, board_near_end }
 import ./trace { Move }
 
@@ -100,15 +100,26 @@ test "every level takes a win that's one move away" (seed: u32, level: Level) {
   }
 }
 
-test "the beginner never walks past a capture, except to settle the game" {
-  for seed in 0..2000 {
-    board = board_near_end(u32(seed), seed % 60)
-    if best_haul(board) == 0 or legal_moves(board).any(column => board.after(column).is_over()) {
-      continue
-    }
-
-    expect haul(board, choose(board, :beginner, u32(seed))) > 0
+// The beginner may pass up a capture for a move that ends the game, or if capturing would end it.
+fn expect_beginner_captures(board: Board, luck: u32) {
+  if legal_moves(board)
+      .any(column => haul(board, column) > 0 and not board.after(column).is_over()) {
+    chosen = choose(board, :beginner, luck)
+    expect haul(board, chosen) > 0 or board.after(chosen).is_over()
   }
+}
+
+test "the beginner never walks past a capture, except to settle the game" {
+  var rng = random.new(1)
+  for seed in 0..2000 {
+    expect_beginner_captures(board_near_end(u32(seed), seed % 60), u32(seed))
+    expect_beginner_captures(odd_board(edit rng, :toy), u32(seed))
+  }
+}
+
+test "the beginner takes a capture even if that sows 18 seeds into the child's row" {
+  board = set_up([0, 0, 0, 0, 3, 0, 1, 0, 1, 0, 1, 28], 7, :toy)
+  for luck in 0..200 { expect choose(board, :beginner, u32(luck)) == 5 }
 }
 
 test "the easy level leaves a small capture, but not a large one" {
