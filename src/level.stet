@@ -13,6 +13,10 @@ const tie_breaker = 3
 // The easy levels never blunder at random, which is what looks silly. They play as a kind teacher
 // would: they take their own captures, and like to leave one for the child.
 pub fn Level.plan(self, luck: u32) -> Plan {
+  claim result.taste.luck == luck
+  claim if self is :medium | :hardest { result.taste.kindness == 0 }
+  claim if self == :hardest { result.taste.most_lean() < seed_worth }
+
   match self {
     // Its greed outweighs its whim and kindness, even if a capture sows 18 seeds across.
     :beginner => {
@@ -39,5 +43,8 @@ pub fn Level.plan(self, luck: u32) -> Plan {
 
 // A hint is the same on every level. It's stronger than `medium`, and quicker than `hardest`.
 pub fn hint_plan(luck: u32) -> Plan {
+  claim result.taste.luck == luck and result.taste.kindness == 0
+  claim result.taste.most_lean() < seed_worth
+
   Plan { min_depth: 2, max_depth: 8, allowance: 20_000, taste: Taste { whim: tie_breaker, luck } }
 }

@@ -41,8 +41,12 @@ pub data Taste {
   luck: u32 = 0,
 }
 
+pub spec fn Taste.most_lean(self) -> Int { @whim + @greed + @kindness }
+
 // Returns how much this player likes the move that led to `board`.
 pub fn Taste.lean(self, board: Board) -> Lean {
+  claim 0 <= result <= @most_lean()
+
   var lean = roll(board, @luck) * (Int(@whim) + 1) / (1 << 16)
   if board.quiet_moves == 0 { lean += @greed }
   if [0, 1, 2, 3, 4, 5].any(column => may_capture(board, column)) { lean += @kindness }

@@ -27,3 +27,9 @@ test "greed likes a capture, and kindness likes to leave one" {
   expect taste.lean(board.after(4)) == 0
   expect taste.lean(set_up([1, 0, 0, 0, 0, 2, 4, 0, 0, 0, 1, 1], 20, :toy).after(0)) == 10
 }
+
+test "a seed in a player's own row counts for an eighth of a captured one" {
+  pits: [u8; 12] = [3, 3, 3, 3, 3, 11, 3, 3, 3, 3, 3, 3]
+  expect score(set_up(pits, 2, :child), 0) == seed_worth
+  expect score(set_up(pits, 2, :toy), 0) == -seed_worth
+}
