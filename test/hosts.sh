@@ -9,6 +9,11 @@ for program in test_oware toy; do
   cc -O2 -Wall -Wextra -Werror -iquote $out hosts/c/$program.c $out/oware_rt.o $out/liboware.a -o $out/$program
 done
 
+# The library calls nothing outside itself, so it can't use a heap.
+ld -r $out/oware_rt.o --whole-archive $out/liboware.a -o $out/whole.o
+nm -u $out/whole.o > $out/imports.txt
+if grep . $out/imports.txt; then exit 1; fi
+
 $out/test_oware
 
 # A child who presses each button in turn gets to the end of a game, and loses it.

@@ -89,11 +89,59 @@ static void play_game(oware_Level level, oware_Player first, uint32_t luck) {
   EXPECT(!lights.toy_will_win || lights.toy_store > 24);
 }
 
+// Thinks until it's done, within README.md's limits, and plays the hint or the reply.
+static oware_Move play_best(oware_Game *game, oware_Level level) {
+  static const uint32_t most_steps[] = {9, 59, 59, 200000};
+  oware_View view = oware_Game_view(game);
+  oware_Thought thought = oware_Game_think(game, UINT32_MAX);
+  EXPECT(thought.progress == oware_Progress_done);
+  if (view.turn == oware_Player_child) {
+    EXPECT(thought.steps <= 20000);
+    return play_hint(game);
+  }
+
+  EXPECT(thought.steps <= most_steps[level] || (level == oware_Level_hardest && view.toy_will_win));
+  oware_MoveOrNoMove reply = oware_Game_reply(game);
+  EXPECT(reply.kind == oware_MoveOrNoMove_ok);
+  return reply.ok;
+}
+
+// Firmware may start a game in memory that holds anything, such as the last game.
+static void play_in_used_memory(oware_Level level) {
+  oware_Game clean, used;
+  memset(&clean, 0, sizeof clean);
+  memset(&used, 0xff, sizeof used);
+  oware_Game_new(level, oware_Player_toy, 3, &clean);
+  oware_Game_new(level, oware_Player_toy, 3, &used);
+  while (!oware_Game_view(&clean).ending.is_some) {
+    EXPECT(play_best(&clean, level).from == play_best(&used, level).from);
+  }
+
+  EXPECT(oware_Game_view(&used).ending.is_some);
+}
+
+// Returns how many games are won by a child who only follows hints.
+static uint32_t wins_by_hints(oware_Level level, uint32_t games) {
+  uint32_t wins = 0;
+  for (uint32_t luck = 0; luck < games; luck++) {
+    oware_Game game;
+    oware_Game_new(level, luck % 2, luck, &game);
+    while (!oware_Game_view(&game).ending.is_some) play_best(&game, level);
+    if (oware_Game_view(&game).child_store > 24) wins++;
+  }
+
+  return wins;
+}
+
 int main(void) {
   EXPECT(sizeof(oware_Game) <= 1100);
   for (oware_Level level = oware_Level_beginner; level <= oware_Level_hardest; level++) {
     for (uint32_t luck = 0; luck < 40; luck++) play_game(level, luck % 2, luck);
+    play_in_used_memory(level);
   }
+
+  EXPECT(wins_by_hints(oware_Level_medium, 40) >= 38);
+  EXPECT(wins_by_hints(oware_Level_hardest, 40) <= 4);
 
   puts("The C tests passed.");
 }
