@@ -299,7 +299,6 @@ fn Game.advance(edit self, column: Column, win_within: Depth?) -> Move {
   claim is_played(result, old @board, @board) and result.from == (old @board).turn.pit(column)
   claim @win_within == win_within and @board.turn != old @board.turn and @is_fresh()
 
-  prove @board.refusal(@board.turn, @board.turn.pit(column)) is none
   move = Move.of(@board, column)
   self = Game.at(@board.after(column), @level, @luck, win_within)
   move

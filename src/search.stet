@@ -177,6 +177,8 @@ pub fn Search.run(edit self, budget: u32) -> u32 {
   while steps < budget and not @is_done() {
     // The array holds all of the search's state, so pausing here loses nothing.
     invariant self == (old self).after_steps(steps)
+
+    // Each step uses up one of the allowance, and one of those that a first move can take.
     invariant @steps_left == max(old @steps_left - steps, 0)
     invariant if @plan.min_depth <= 2 {
       @steps_to_move() <= max(quick - steps, 0) and steps <= most
@@ -186,6 +188,7 @@ pub fn Search.run(edit self, budget: u32) -> u32 {
     steps += 1
   }
 
+  // If it finished early, the rest of the budget would have changed nothing.
   proof steps_add_up(old self, steps, budget - steps)
   proof done_stays_done(self, budget - steps)
   steps

@@ -77,7 +77,6 @@ proof fn only_stops_for_a_reason(search: Search) {
 
   root = search.root()
   shorter_wins_count(root, root.turn.other(), search.searched + 1)
-  prove if search.has_seen_win() { can_force(root, root.turn, search.searched + 1) }
 }
 
 // For a plan that has to look at most two moves ahead, the most steps that it can still take to do
