@@ -4,7 +4,8 @@
 SPEC.md is a brief, so these were decided here. The owner may want them otherwise.
 - **Which processor does the toy have?** Stet only builds for 64-bit processors, so this assumes
   one. It has no target for a 32-bit microcontroller.
-- **Which oware?** Abapa, the tournament game, with the house rules in README.md.
+- **Which oware?** Abapa, the tournament game, with the house rules in README.md. Those also say
+  which reason is given when a game ends for two at once. The stores are the same either way.
 - **Who decides when the toy has thought enough?** The level does, and the firmware may stop it
   sooner. If hurrying would lose a win that the toy has seen, the win comes first: it has no move
   until it has found that win again. Each slice still keeps to its budget.
@@ -26,5 +27,5 @@ SPEC.md is a brief, so these were decided here. The owner may want them otherwis
   own turn.
 - A hint is equally strong on every level, and takes at most 20,000 steps.
 - With only one legal move, the toy hardly thinks, unless it's following a forced win.
-- When every move loses, the toy picks the one that holds out longest. It never resigns.
+- When it sees that every move loses, the toy picks the one that holds out longest. It never resigns.
 - The level is fixed for the whole game.

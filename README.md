@@ -59,24 +59,47 @@ row, and the larger store wins. If a game ends for two of those reasons at once,
 that comes first here.
 
 ## What's proved
-- `think` never takes more steps than its budget. Any slicing of the same total leaves the whole
-  game the same, and so gives the same move. Given enough steps, every search ends with a move.
-- The child's move is accepted exactly when it's legal, including the duty to feed, and a refused
-  one changes nothing. Every reply and hint is legal. No seed appears or vanishes, and every game
-  ends.
-- A win that the toy sees is a real forced win, and it misses none within the depth that it has
-  finished searching. From then on each of its moves keeps that win and brings it closer, however
-  it's hurried.
-- Every level takes a win that's one move away. Above beginner, the toy only leaves the child a
-  winning move if it has no choice, or has seen a forced win of its own.
-- Following a move's trace turns the old pits and stores into the new ones.
-- No call panics. `oware_Game_new` does trap if its level or player isn't one of the constants.
+- **The rules.** Each move sows, captures and ends the game just as the rule book in
+  src/rule_book.stet says, and gives its reason for the ending. The child's move is accepted exactly
+  when it's legal, including the duty to feed, and a refused one changes nothing. Every reply and
+  hint is legal. No seed appears or vanishes, and every game ends.
+- **The lights.** Following a move's trace turns the old pits and stores into the new ones, and just
+  the seeds that were captured are shown as captured.
+- **Slices.** `think` never takes more steps than its budget. Any slicing of the same total leaves
+  the whole game the same, and so gives the same move. Given enough steps, every search ends with a
+  move.
+- **Waiting.** A move takes no more steps than the table says, and a hint no more than 20,000. With
+  one legal move, or in a hurry, either takes fewer than 60. None of these limits covers the hardest
+  level once it has seen a forced win.
+- **Levels.** A game keeps its level and luck, and thinks by that level's plan in src/level.stet. A
+  hint has the same plan on every level, and thinking about one has no effect on the toy. The hardest
+  level isn't `done` before 200,000 steps, nor a hint before 20,000, unless there's one legal move,
+  a forced win for someone is in sight, or it has looked 32 moves ahead (8 for a hint).
+- **Wins.** A win that the toy sees is a real forced win, and it misses none within the depth that it
+  has finished searching. From then on each move keeps that win and brings it closer, however the toy
+  is hurried.
+- **Blunders.** Every level takes a win that's one move away. Above beginner, the toy only leaves the
+  child a winning move if it has no choice. Within the depth that it has finished searching, it never
+  loses sooner than it has to.
+- No call panics. `oware_Game_new` does trap if its level or player isn't one of the constants. That
+  check is made at run time.
+
+The proofs are about the Stet source, and not the machine code. They hold for a game that
+`oware_Game_new` made and only these calls have changed.
+
+A release's oware.h lists two of `Game`'s claims, `every method` and `every pub method`, as "not
+proved". They are proved, one method at a time, as `stet prove --list-claims` shows. `play`, `think`
+and `reply` each repeat them, and there the header lists them as proved. The header from `stet build`
+calls every claim "not proved", since a build doesn't try them.
 
 ## What's only tested
-- That a capture takes just the right pits, and that a game ends at just the right moment. Random
-  games are compared with a plain model of the rules. The proofs about wins take those as given.
-- That where no win or loss is in sight, the search picks a move that plain minimax ranks first.
-- How strong the levels and hints are. They were tuned against simulated children, not real ones.
-- The C interface, by whole games in hosts/c/test_oware.c.
+- That the rule book is oware. Examples and random games, some from odd boards, are compared with a
+  separate plain model of the rules.
+- That where no win or loss is in sight, the search picks a move that plain minimax ranks first, and
+  that a pass which is cut short only improves on the last one.
+- How strong the levels and hints are, how far ahead the hardest level gets with its steps, and that
+  the beginner takes its captures. They were tuned against simulated children, not real ones.
+- Which reason a refused call gives.
+- The C interface, by whole games in hosts/c/test_oware.c, and that the built library needs no heap.
 
 How long a step takes was only measured.
