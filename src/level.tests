@@ -133,3 +133,12 @@ test "the easy level leaves a small capture, but not a large one" {
   large = set_up([4, 0, 0, 0, 0, 4, 2, 1, 2, 1, 4, 4], 12, :toy)
   expect best_haul(large.after(choose(large, :easy, luck))) <= 5
 }
+
+test "the easy level doesn't take 2 seeds if that gives 9 away" {
+  // Sowing pit 6 captures 2, and sets up pits 8 to 11 for the child's pit 1.
+  board = set_up([1, 9, 0, 1, 1, 1, 9, 2, 1, 0, 0, 0], 9, :toy)
+  expect haul(board, 0) == 2 and best_haul(board.after(0)) == 9
+  for luck in 0..200 {
+    expect best_haul(board.after(choose(board, :easy, u32(luck)))) <= 5
+  }
+}
