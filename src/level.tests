@@ -142,3 +142,31 @@ test "the easy level doesn't take 2 seeds if that gives 9 away" {
     expect best_haul(board.after(choose(board, :easy, u32(luck)))) <= 5
   }
 }
+
+// Says that the other player can answer a move by winning, or by a large capture. That's one of
+// more than 5 seeds, and more than the move took itself.
+fn is_careless(board: Board, column: Column) -> Bool {
+  next = board.after(column)
+  next.is_won_by(next.turn) or legal_moves(next).any(reply => {
+    last = next.after(reply)
+    if last.is_over() {
+      last.is_won_by(next.turn)
+    } else {
+      haul(next, reply) > max(5, haul(board, column))
+    }
+  })
+}
+
+fn expect_easy_guards(board: Board, luck: u32) {
+  if legal_moves(board).any(column => not is_careless(board, column)) {
+    expect not is_careless(board, choose(board, :easy, luck))
+  }
+}
+
+test "the easy level only allows a large capture or a loss if every move does" {
+  var rng = random.new(1)
+  for seed in 0..2000 {
+    expect_easy_guards(board_near_end(u32(seed), seed % 60), u32(seed))
+    expect_easy_guards(odd_board(edit rng, :toy), u32(seed))
+  }
+}
