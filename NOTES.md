@@ -28,4 +28,6 @@ SPEC.md is a brief, so these were decided here. The owner may want them otherwis
 - A hint is equally strong on every level, and takes at most 20,000 steps.
 - With only one legal move, the toy hardly thinks, unless it's following a forced win.
 - When it sees that every move loses, the toy picks the one that holds out longest. It never resigns.
+- The easy level only allows a large capture if every move allows one or loses. A capture is large if
+  it takes more than 5 seeds, and more than the toy's own move just took.
 - The level is fixed for the whole game.

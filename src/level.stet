@@ -13,7 +13,7 @@ const tie_breaker = 3
 // The easy levels never blunder at random, which is what looks silly. They play as a kind teacher
 // would: they take their own captures, and like to leave one for the child.
 pub fn Level.plan(self, luck: u32) -> Plan {
-  claim result.taste.luck == luck
+  claim result.taste.luck == luck and result.taste.is_wary == (self == :easy)
   claim if self is :medium | :hardest { result.taste.kindness == 0 }
   claim if self == :hardest { result.taste.most_lean() < seed_worth }
 
@@ -23,9 +23,17 @@ pub fn Level.plan(self, luck: u32) -> Plan {
       taste = Taste { whim: seed_worth, greed: 5 * seed_worth, kindness: 2 * seed_worth, luck }
       Plan { min_depth: 1, max_depth: 1, allowance: 0, taste }
     }
-    // This sees the child's reply, and its kindness is only worth a small capture.
+    // This sees the child's reply. Its kindness is only worth a small capture, but its greed adds
+    // to that, so it has to be wary too.
     :easy => {
-      taste = Taste { whim: seed_worth, greed: 4 * seed_worth, kindness: 4 * seed_worth, luck }
+      taste = Taste {
+        whim: seed_worth,
+        greed: 4 * seed_worth,
+        kindness: 4 * seed_worth,
+        is_wary: true,
+        luck,
+      }
+
       Plan { min_depth: 2, max_depth: 2, allowance: 0, taste }
     }
     :medium => {
@@ -44,7 +52,7 @@ pub fn Level.plan(self, luck: u32) -> Plan {
 // A hint is the same on every level. It's stronger than `medium`, and quicker than `hardest`.
 pub fn hint_plan(luck: u32) -> Plan {
   claim result.taste.luck == luck and result.taste.kindness == 0
-  claim result.taste.most_lean() < seed_worth
+  claim result.taste.most_lean() < seed_worth and not result.taste.is_wary
 
   Plan { min_depth: 2, max_depth: 8, allowance: 20_000, taste: Taste { whim: tie_breaker, luck } }
 }

@@ -12,8 +12,14 @@ pub type Score = i16 where -win <= it <= win
 // The score of a lead of one captured seed.
 pub const seed_worth = 16
 
+// This outweighs anything that a move and its reply can gain, short of ending the game.
+const greatest_lean = 1000
+
 // An amount that's added to a score, to favor one move over another.
-pub type Lean = i16 where -1000 <= it <= 1000
+pub type Lean = i16 where -greatest_lean <= it <= greatest_lean
+
+// A capture of this many seeds or fewer is one that a wary player doesn't mind giving away.
+const small_capture = 5
 
 // A lean doesn't count once the game is over, so it never hides a win or a loss.
 pub fn score(board: Board, lean: Lean) -> Score {
@@ -37,6 +43,8 @@ pub data Taste {
   greed: u8 = 0,
   // For a move that leaves the other player something to capture.
   kindness: u8 = 0,
+  // Avoids giving a large capture away, however much it likes the move otherwise.
+  is_wary: Bool = false,
   // Decides the whims, together with the board.
   luck: u32 = 0,
 }
@@ -51,6 +59,17 @@ pub fn Taste.lean(self, board: Board) -> Lean {
   if board.quiet_moves == 0 { lean += @greed }
   if [0, 1, 2, 3, 4, 5].any(column => may_capture(board, column)) { lean += @kindness }
   i16(lean)
+}
+
+// Returns how much this player, who is to move at `start`, likes the line of play that leads to
+// `end`. `lean` is how much they liked its first move.
+pub fn Taste.line_lean(self, lean: Lean, start: Board, end: Board) -> Lean {
+  claim if not @is_wary { result == lean }
+
+  if not @is_wary { return lean }
+  won = end.store(start.turn) - start.store(start.turn)
+  lost = end.store(start.turn.other()) - start.store(start.turn.other())
+  if lost > max(won, small_capture) { -greatest_lean } else { lean }
 }
 
 // This is a quick guess, which doesn't count laps or grand slams.

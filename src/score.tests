@@ -33,3 +33,13 @@ test "a seed in a player's own row counts for an eighth of a captured one" {
   expect score(set_up(pits, 2, :child), 0) == seed_worth
   expect score(set_up(pits, 2, :toy), 0) == -seed_worth
 }
+
+test "a wary player minds losing more than 5 seeds, unless they won as many" {
+  wary = Taste { is_wary: true }
+  start = set_up([4, 4, 4, 4, 4, 4, 4, 4, 4, 4, 4, 4], 0, :toy)
+  lost_5 = set_up([4, 4, 4, 4, 4, 4, 0, 3, 4, 4, 4, 4], 5, :toy)
+  lost_6 = set_up([4, 4, 4, 4, 4, 4, 0, 2, 4, 4, 4, 4], 6, :toy)
+  traded_6 = set_up([0, 2, 4, 4, 4, 4, 0, 2, 4, 4, 4, 4], 6, :toy)
+  expect wary.line_lean(7, start, lost_5) == 7 and wary.line_lean(7, start, traded_6) == 7
+  expect wary.line_lean(7, start, lost_6) == -greatest_lean
+}

@@ -221,16 +221,16 @@ fn Search.try_move(edit self, column: Column) {
   claim @is_ahead_of(old self) and @is_nearer_a_move(old self)
   claim @root() == (old self).root() and @plan == old @plan
 
-  edit frame = @frames[@top]
-  frame.trying = u8(column)
-  board = frame.board.after(column)
+  @frames[@top].trying = u8(column)
+  board = @frames[@top].board.after(column)
   if @top == 0 { @lean = @plan.taste.lean(board) }
 
   if board.is_over() or @top == @searched {
+    lean = @plan.taste.line_lean(@lean, @frames[0].board, board)
     is_searchers_move = @top % 2 == 0
-    frame.record(-score(board, if is_searchers_move { -@lean } else { @lean }))
+    @frames[@top].record(-score(board, if is_searchers_move { -lean } else { lean }))
   } else {
-    (alpha, beta) = (-frame.beta, -frame.alpha)
+    (alpha, beta) = (-@frames[@top].beta, -@frames[@top].alpha)
     @top += 1
     @frames[@top].open(board, alpha, beta)
   }

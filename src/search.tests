@@ -12,16 +12,24 @@ pub fn board_near_end(seed: u32, moves_back: Int) -> Board {
   boards[max(boards.size - 1 - moves_back, 0)]
 }
 
-// The plain version, which prunes nothing and never pauses.
-pub fn minimax(board: Board, depth: Int, lean: Lean = 0) -> Int {
-  if depth == 0 or board.is_over() { return score(board, lean) }
-  scores = legal_moves(board).map(column => -minimax(board.after(column), depth - 1, -lean))
+// The plain version, which prunes nothing and never pauses. The searcher was to move at `start`,
+// and `lean` is for their first move.
+fn leaning_minimax(board: Board, depth: Int, start: Board, taste: Taste, lean: Lean) -> Int {
+  if depth == 0 or board.is_over() {
+    line_lean = taste.line_lean(lean, start, board)
+    return score(board, if board.turn == start.turn { line_lean } else { -line_lean })
+  }
+
+  scores = legal_moves(board)
+    .map(column => -leaning_minimax(board.after(column), depth - 1, start, taste, lean))
   scores.max() else panic("a game that isn't over has a legal move")
 }
 
+fn minimax(board: Board, depth: Int) -> Int { leaning_minimax(board, depth, board, Taste {}, 0) }
+
 fn move_score(board: Board, column: Column, depth: Int, taste: Taste) -> Int {
   next = board.after(column)
-  0 - minimax(next, depth - 1, -taste.lean(next))
+  0 - leaning_minimax(next, depth - 1, board, taste, taste.lean(next))
 }
 
 fn to_depth(board: Board, depth: Depth, taste: Taste = Taste {}) -> Search {
