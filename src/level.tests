@@ -170,3 +170,9 @@ test "the easy level only allows a large capture or a loss if every move does" {
     expect_easy_guards(odd_board(edit rng, :toy), u32(seed))
   }
 }
+
+test "the easy level takes a free capture even if that sows a heap into the child's row" {
+  board = set_up([0, 0, 0, 0, 13, 0, 2, 4, 0, 0, 13, 4], 5, :toy)
+  expect haul(board, 4) == 2 and best_haul(board.after(4)) == 0
+  for luck in 0..200 { expect haul(board, choose(board, :easy, u32(luck))) > 0 }
+}
