@@ -59,6 +59,22 @@ pub fn random_move(board: Board, edit rng: random.Rng) -> Column {
   rng.choice(legal_moves(board)) else panic("a game that isn't over has a legal move")
 }
 
+// Sets up the toy's turn with a heap in each row, and few other seeds. Sowing a heap moves many
+// seeds between the rows, and the player may have little else to play.
+pub fn heaped_board(edit rng: random.Rng) -> Board {
+  loop {
+    var pits: Pits = [0; pit_count]
+    for player in Player.all {
+      for _ in 0..rng.below(6) { pits[player.pit(rng.below(row_size))] += 1 }
+      pits[player.pit(rng.below(row_size))] += u8(6 + rng.below(30))
+    }
+
+    stored = seed_count - row_seeds(pits, :child) - row_seeds(pits, :toy)
+    child_store = rng.below(25)
+    if 0 <= stored - child_store <= 24 { return set_up(pits, u8(child_store), :toy) }
+  }
+}
+
 // Sets up a game of a kind that random play seldom reaches, such as one with a large heap, a row of
 // ones and twos, an empty row, or a long time since the last capture.
 pub fn odd_board(edit rng: random.Rng, turn: Player) -> Board {

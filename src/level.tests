@@ -1,6 +1,6 @@
 import random
 import /oware { Game }
-import ./board { Board, Column, Player, legal_moves, odd_board, random_move, set_up }
+import ./board { Board, Column, Player, heaped_board, legal_moves, odd_board, random_move, set_up }
 import ./search { Search, board_near_end }
 import ./trace { Move }
 
@@ -168,6 +168,7 @@ test "the easy level only allows a large capture or a loss if every move does" {
   for seed in 0..2000 {
     expect_easy_guards(board_near_end(u32(seed), seed % 60), u32(seed))
     expect_easy_guards(odd_board(edit rng, :toy), u32(seed))
+    expect_easy_guards(heaped_board(edit rng), u32(seed))
   }
 }
 
@@ -175,4 +176,32 @@ test "the easy level takes a free capture even if that sows a heap into the chil
   board = set_up([0, 0, 0, 0, 13, 0, 2, 4, 0, 0, 13, 4], 5, :toy)
   expect haul(board, 4) == 2 and best_haul(board.after(4)) == 0
   for luck in 0..200 { expect haul(board, choose(board, :easy, u32(luck))) > 0 }
+}
+
+// Returns, for each reply to a move, whether it ends the game.
+fn endings_after(board: Board, column: Column) -> List<Bool> {
+  next = board.after(column)
+  if next.is_over() { [true] } else { legal_moves(next).map(reply => next.after(reply).is_over()) }
+}
+
+// Like the beginner, the easy level may pass up a capture for a move that's sure to end the game,
+// or if capturing could end it.
+fn expect_easy_captures(board: Board, luck: u32) {
+  if legal_moves(board).any(
+    column => haul(board, column) > 0
+      and not is_careless(board, column)
+      and not endings_after(board, column).has(true)
+  ) {
+    chosen = choose(board, :easy, luck)
+    expect haul(board, chosen) > 0 or not endings_after(board, chosen).has(false)
+  }
+}
+
+test "the easy level never walks past a capture, except to guard or to settle the game" {
+  var rng = random.new(1)
+  for seed in 0..2000 {
+    expect_easy_captures(board_near_end(u32(seed), seed % 60), u32(seed))
+    expect_easy_captures(odd_board(edit rng, :toy), u32(seed))
+    for _ in 0..10 { expect_easy_captures(heaped_board(edit rng), u32(seed)) }
+  }
 }
