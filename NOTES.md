@@ -29,5 +29,6 @@ SPEC.md is a brief, so these were decided here. The owner may want them otherwis
 - With only one legal move, the toy hardly thinks, unless it's following a forced win.
 - When it sees that every move loses, the toy picks the one that holds out longest. It never resigns.
 - The easy level only allows a large capture if every move allows one or loses. A capture is large if
-  it takes more than 5 seeds, and more than the toy's own move just took.
+  it takes more than 5 seeds, and more than the toy's own move just took. Apart from that guard, easy
+  takes a capture whenever it has one, as the beginner does, unless the game could end there.
 - The level is fixed for the whole game.

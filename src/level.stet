@@ -23,12 +23,12 @@ pub fn Level.plan(self, luck: u32) -> Plan {
       taste = Taste { whim: seed_worth, greed: 5 * seed_worth, kindness: 2 * seed_worth, luck }
       Plan { min_depth: 1, max_depth: 1, allowance: 0, taste }
     }
-    // This sees the child's reply. Its kindness is only worth a small capture, but its greed adds
-    // to that, so it has to be wary too.
+    // This sees the child's reply, and its kindness is only worth a small capture. Its greed has to
+    // outweigh that reply too, and the heaps that either player sows, so only wariness curbs it.
     :easy => {
       taste = Taste {
         whim: seed_worth,
-        greed: 4 * seed_worth,
+        greed: u8.max_value(),
         kindness: 4 * seed_worth,
         is_wary: true,
         luck,

@@ -114,6 +114,7 @@ test "the beginner never walks past a capture, except to settle the game" {
   for seed in 0..2000 {
     expect_beginner_captures(board_near_end(u32(seed), seed % 60), u32(seed))
     expect_beginner_captures(odd_board(edit rng, :toy), u32(seed))
+    expect_beginner_captures(heaped_board(edit rng), u32(seed))
   }
 }
 
