@@ -179,6 +179,12 @@ test "the easy level takes a free capture even if that sows a heap into the chil
   for luck in 0..200 { expect haul(board, choose(board, :easy, u32(luck))) > 0 }
 }
 
+// A search of boards found none that needs more greed than this one.
+test "the easy level takes a capture even if that also spares the child from sowing a heap" {
+  board = set_up([0, 0, 0, 0, 16, 0, 4, 1, 1, 1, 0, 17], 4, :toy)
+  for luck in 0..200 { expect haul(board, choose(board, :easy, u32(luck))) > 0 }
+}
+
 // Returns, for each reply to a move, whether it ends the game.
 fn endings_after(board: Board, column: Column) -> List<Bool> {
   next = board.after(column)
