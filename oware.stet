@@ -79,6 +79,7 @@ export fn Game.new(level: Level, first: Player, luck: u32) -> Game {
   claim result.level == level and result.luck == luck
   claim result.board.turn == first and not result.board.is_over() and result.is_fresh()
   claim result.board.pits == [4; 12] and result.board.stores == [0, 0]
+  claim result.board.quiet_moves == 0
 
   Game.at(Board.new(first), level, luck)
 }
