@@ -46,10 +46,10 @@ int main(void) {
 
 | Level | How it plays | Steps a move | A simulated child who… | wins |
 |-|-|-|-|-|
-| beginner | Takes its captures, leaves some for the child, and doesn't defend | Under 10 | spots half of the captures | 53% |
-| easy | The same, but guards against large captures and a loss | Under 60 | spots every capture | 45% |
-| medium | Looks at the child's reply, and gives nothing away on purpose | Under 60 | also looks at the toy's reply | 17% |
-| hardest | Looks about 12 moves ahead, counting both players' | 200,000 | only follows hints | about 5% |
+| beginner | Takes its captures, leaves some for the child, and doesn't defend | Under 10 | spots half of the captures | 56% |
+| easy | The same, but guards against large captures and a loss | Under 60 | spots every capture | 41% |
+| medium | Looks at the child's reply, and gives nothing away on purpose | Under 60 | also looks at the toy's reply | 20% |
+| hardest | Looks about 12 moves ahead, counting both players' | 200,000 | only follows hints | 6% |
 
 ## House rules
 This is abapa oware, where the first to capture 25 seeds wins. A move that would capture all of the
@@ -97,8 +97,10 @@ calls every claim "not proved", since a build doesn't try them.
   separate plain model of the rules.
 - That where no win or loss is in sight, the search picks a move that plain minimax ranks first, and
   that a pass which is cut short only improves on the last one.
-- How strong the levels and hints are, how far ahead the hardest level gets with its steps, and that
-  the beginner takes its captures. They were tuned against simulated children, not real ones.
+- That beginner and easy take their captures, and that easy guards against large ones.
+- How strong the levels and hints are, and how far ahead the hardest level gets with its steps. They
+  were tuned against simulated children, not real ones. The table's rates are from 20,000 games a
+  level (1,200 for hardest), and the tests check them roughly, on fewer.
 - Which reason a refused call gives.
 - The C interface, by whole games in hosts/c/test_oware.c, and that the built library needs no heap.
 
