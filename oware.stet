@@ -59,6 +59,7 @@ pub data View {
   ending: Ending?,
   // The toy has seen that it can force a win.
   toy_will_win: Bool,
+  level: Level,
 }
 
 // How far the thinking has got: there's no move yet, there's one that more steps may improve, or
@@ -86,7 +87,7 @@ export fn Game.new(level: Level, first: Player, luck: u32) -> Game {
 
 export fn Game.view(self) -> View {
   claim result.pits == @board.pits and [result.child_store, result.toy_store] == @board.stores
-  claim result.turn == @board.turn and result.ending == @board.ending
+  claim result.turn == @board.turn and result.ending == @board.ending and result.level == @level
   claim every pit in 0..pit_count { result.playable[pit] == @board.allows(pit) }
   claim result.toy_will_win == (@win_within is not none)
   claim if result.toy_will_win and result.ending is not none {
@@ -104,6 +105,7 @@ export fn Game.view(self) -> View {
     playable,
     ending: @board.ending,
     toy_will_win: @win_within is not none,
+    level: @level,
   }
 }
 

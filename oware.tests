@@ -20,6 +20,10 @@ test "the child moves, and the toy thinks and replies" {
   expect game.reply().player == :toy and game.view().turn == :child
 }
 
+test "the view gives the level" (level: Level) {
+  expect Game.new(level, :child, 0).view().level == level
+}
+
 test "a move that's refused changes nothing" (pit: Int) {
   before = Game.at(set_up([1, 0, 4, 0, 1, 0, 0, 0, 0, 0, 0, 0], 20, :child), :easy, 0)
   var game = copy before
