@@ -124,9 +124,42 @@ pub type Board {
   // Nobody who has captured 25 seeds has to play on, and a game never ends by majority without one.
   claim if @ending is none { @stores[0] < 25 and @stores[1] < 25 }
   claim if @ending == :majority { @stores[0] >= 25 or @stores[1] >= 25 }
+  // The count of moves without a capture fits the ending.
+  claim @quiet_moves <= quiet_limit
+  claim if @ending == :majority { @quiet_moves == 0 }
+  claim if @ending == :endless { @quiet_moves == quiet_limit }
 
 pub fn Board.new(first: Player) -> Board {
   Board { pits: [4; pit_count], stores: [0, 0], turn: first, quiet_moves: 0, ending: none }
+}
+
+// Builds a board from parts that came from outside, or returns none if they break the rules.
+pub fn Board.of(
+  pits: Pits,
+  stores: [u8; 2],
+  turn: Player,
+  quiet_moves: u8,
+  ending: Ending?,
+) -> Board? {
+  claim if result is some(board) {
+    board.pits == pits
+      and board.stores == stores
+      and board.turn == turn
+      and board.quiet_moves == quiet_moves
+      and board.ending == ending
+  }
+
+  in_play = row_seeds(pits, :child) + row_seeds(pits, :toy)
+  if in_play + stores[0] + stores[1] != seed_count or quiet_moves > quiet_limit { return none }
+
+  is_possible = match ending {
+    none => find_ending(pits, stores, turn, quiet_moves) is none
+    some(:majority) => in_play == 0 and stores[0] != stores[1] and quiet_moves == 0
+    some(:starved) => in_play == 0
+    some(:endless) => in_play == 0 and quiet_moves == quiet_limit
+  }
+
+  if is_possible { Board { pits, stores, turn, quiet_moves, ending } } else { none }
 }
 
 pub fn Board.store(self, player: Player) -> Int { @stores[Int(player)] }

@@ -148,6 +148,37 @@ test "a 25th seed is the reason that's given, even if a row can't be fed" {
   expect board.ending == :majority and board.stores == [25, 23]
 }
 
+test "every board of a game can be rebuilt from its parts" (seed: u32, first: Player) {
+  var rng = random.new(seed), board = odd_board(edit rng, first)
+  while not board.is_over() {
+    board = board.after(random_move(board, edit rng))
+    expect Board.of(board.pits, board.stores, board.turn, board.quiet_moves, board.ending) == board
+  }
+}
+
+test "a board with too many seeds or too few isn't built" {
+  expect Board.of([4; 12], [0, 0], :child, 0, none) == Board.new(:child)
+  expect Board.of([each(3, 5), 4, 4, 4, 4, 4, 4, 4, 4, 4, 4, 4], [0, 0], :child, 0, none) is none
+
+  // These come to 48 if the sum wraps.
+  expect Board.of([4; 12], [128, 128], :child, 0, none) is none
+  expect Board.of([132, 132, 4, 4, 4, 4, 4, 4, 4, 4, 4, 4], [0, 0], :child, 0, none) is none
+}
+
+test "a game that should have ended isn't built" {
+  expect Board.of([4; 12], [0, 0], :child, each(60, 61, 255), none) is none
+  expect Board.of([1; 12], each([25, 11], [11, 25]), :child, 0, none) is none
+  expect Board.of([0, 0, 0, 0, 0, 0, 1, 1, 0, 0, 0, 0], [23, 23], each(Player.all), 0, none) is none
+}
+
+test "an ending that doesn't fit the board isn't built" {
+  expect Board.of([1; 12], [25, 11], :toy, each(0, 60), each(Ending.all)) is none
+  expect Board.of([0; 12], [24, 24], :toy, 0, :majority) is none
+  expect Board.of([0; 12], [30, 18], :toy, 1, :majority) is none
+  expect Board.of([0; 12], [30, 18], :toy, 59, :endless) is none
+  expect Board.of([0; 12], [30, 18], :toy, 61, each(Ending.all)) is none
+}
+
 // The rules as a rule book words them, with the board turned so that the mover's row comes first.
 data Model { pits: List<Int>, mine: Int = 0, theirs: Int = 0, quiet: Int = 0 }
 
