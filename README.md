@@ -51,6 +51,35 @@ int main(void) {
 | medium | Looks at the child's reply, and gives nothing away on purpose | Under 60 | also looks at the toy's reply | 20% |
 | hardest | Looks about 12 moves ahead, counting both players' | 200,000 | only follows hints | 6% |
 
+## A saved record
+A record has 30 bytes. Numbers of four bytes have their lowest byte first.
+
+| Bytes | What they hold |
+|-|-|
+| 0 | The record's number |
+| 1 | The format, which is 1 |
+| 2 | The level: 0 for beginner, 1 for easy, 2 for medium and 3 for hardest |
+| 3 | The turn: 0 for the child and 1 for the toy. In a finished game, it's the player who didn't move last |
+| 4 to 7 | The luck |
+| 8 to 19 | The seeds in pits 0 to 11 |
+| 20 | The child's store |
+| 21 | The toy's store |
+| 22 | How many moves in a row have had no capture |
+| 23 | The ending: 0 for 25 seeds captured, 1 for a row that can't be fed, 2 for the 60-move rule and 255 for none |
+| 24 | If the toy has seen a win, the most moves that it can take from this board, counting both players'. Otherwise 255 |
+| 25 to 28 | The check: the CRC-32 of bytes 0 to 24, as zlib and PNG have it (polynomial 0xEDB88320, low bit first, starting from all ones and inverted at the end) |
+| 29 | The record's number again |
+
+A record is good if its format and check are right, its two numbers are the same, each byte has a
+value from the table, and its game keeps these rules:
+- The pits and stores hold 48 seeds, and byte 22 is at most 60.
+- With no ending, the house rules wouldn't have ended the game.
+- With an ending, the pits are empty. For ending 0, a store has 25 or more and byte 22 is 0. For
+  ending 2, byte 22 is 60.
+- A win is at most 1 move away on beginner, 2 on easy and medium, and 32 on hardest. That's one less
+  on the child's turn, or in a finished game. If the game is finished the toy has won it, and if not,
+  the win is at least 1 move away.
+
 ## House rules
 This is abapa oware, where the first to capture 25 seeds wins. A move that would capture all of the
 other row is allowed, but captures nothing. The game also ends when an empty row can't be fed, or

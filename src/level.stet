@@ -1,7 +1,8 @@
 // How each level plays.
 
+import ./board { Board }
 import ./score { Taste, seed_worth }
-import ./search { Plan, deepest }
+import ./search { Depth, Plan, deepest }
 
 must not panic
 
@@ -47,6 +48,16 @@ pub fn Level.plan(self, luck: u32) -> Plan {
       taste: Taste { whim: tie_breaker, luck },
     }
   }
+}
+
+// Says whether a toy on this level could have seen that it wins from `board` within `moves` moves,
+// as far as can be told without a search.
+pub fn Level.could_see_win(self, board: Board, moves: Depth) -> Bool {
+  reach = @plan(0).max_depth
+  if board.is_over() { return board.is_won_by(:toy) and moves < reach }
+
+  // On the child's turn, the toy has already played one of the moves that it saw.
+  moves > 0 and if board.turn == :toy { moves <= reach } else { moves < reach }
 }
 
 // A hint is the same on every level. It's stronger than `medium`, and quicker than `hardest`.
