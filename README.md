@@ -80,6 +80,11 @@ value from the table, and its game keeps these rules:
   on the child's turn, or in a finished game. If the game is finished the toy has won it, and if not,
   the win is at least 1 move away.
 
+Of two good records, the second slot's is the newer if its number is 1 to 127 ahead of the first's,
+counting on from 255 to 0. Otherwise the first slot's is. A save takes the number after the newest
+good record's, or 0 if there's none. If the slot that it's for already ends with that number, it takes
+the next, so the two ends of a partly written record never match.
+
 ## House rules
 This is abapa oware, where the first to capture 25 seeds wins. A move that would capture all of the
 other row is allowed, but captures nothing. The game also ends when an empty row can't be fed, or
