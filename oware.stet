@@ -6,7 +6,9 @@
 import ./src/board { Board, Column, Ending, Pits, Player, Refusal, pit_count, row_size }
 import ./src/forced { can_force, is_settled }
 import ./src/level { Level, hint_plan }
+import ./src/record { Record, Snapshot }
 import ./src/search { Depth, Plan, Search, steps_add_up }
+import ./src/slots { NoGame, Write }
 import ./src/trace { Move }
 
 must not panic
@@ -22,6 +24,9 @@ pub type Game {
   // Once the toy has seen a forced win, the most moves that it can still take, counting both
   // players'.
   win_within: Depth?,
+  // That win was read from a record, which could be forged. The toy looks for it as for any other,
+  // but keeps quiet about it until its next move.
+  is_win_recalled: Bool,
 }
   claim if @search is some(search) {
     search.root() == @board and not @board.is_over()
@@ -36,12 +41,17 @@ pub type Game {
     search.plan.min_depth >= if @level == :beginner { 1 } else { 2 }
   }
   // A win that the toy has seen is real, and it will look far enough to find it again.
-  claim if @win_within is some(moves) { can_force(@board, :toy, moves) }
+  claim if @win_within is some(moves) and not @is_win_recalled { can_force(@board, :toy, moves) }
   claim if @win_within is some(moves) and @search is some(search) and @board.turn == :toy {
     search.plan.min_depth >= moves
   }
   // Only the hardest level sees a long win.
-  claim if @win_within is some(moves) and @level != :hardest { moves <= 1 }
+  claim if @win_within is some(moves) and @level != :hardest {
+    moves <= if @is_win_recalled { 2 } else { 1 }
+  }
+  // Any win fits in a record, and one that's played out needs no search to confirm it.
+  claim if @win_within is some(moves) { @level.could_see_win(@board, moves) }
+  claim if @is_win_recalled { @win_within is not none and not @board.is_over() }
   // These two are proved for each method, including any that's added later. oware.h lists them as
   // not proved all the same, so each export that edits a game repeats them.
   claim every method { @keeps_settings_of(old self) }
@@ -57,7 +67,8 @@ pub data View {
   playable: [Bool; pit_count],
   // Why the game ended, if it has. The larger store then wins.
   ending: Ending?,
-  // The toy has seen that it can force a win.
+  // The toy has seen that it can force a win. In a resumed game, it only says so after its next
+  // move.
   toy_will_win: Bool,
   level: Level,
 }
@@ -89,7 +100,8 @@ export fn Game.view(self) -> View {
   claim result.pits == @board.pits and [result.child_store, result.toy_store] == @board.stores
   claim result.turn == @board.turn and result.ending == @board.ending and result.level == @level
   claim every pit in 0..pit_count { result.playable[pit] == @board.allows(pit) }
-  claim result.toy_will_win == (@win_within is not none)
+  claim result.toy_will_win == (@win_within is not none and not @is_win_recalled)
+  claim if result.toy_will_win { @has_real_win() }
   claim if result.toy_will_win and result.ending is not none {
     result.toy_store > result.child_store
   }
@@ -104,7 +116,7 @@ export fn Game.view(self) -> View {
     turn: @board.turn,
     playable,
     ending: @board.ending,
-    toy_will_win: @win_within is not none,
+    toy_will_win: @win_within is not none and not @is_win_recalled,
     level: @level,
   }
 }
@@ -120,7 +132,7 @@ export fn Game.play(edit self, pit: Int) -> Move fails Refusal {
   }
 
   if @board.refusal(:child, pit) is some(reason) { fail reason }
-  @advance(pit, @win_within.map(moves => moves - 1))
+  @advance(pit, @win_within.map(moves => moves - 1), @is_win_recalled)
 }
 
 // Thinks for at most `budget` steps, carrying on from the last call. A step tries one move or takes
@@ -173,6 +185,8 @@ export fn Game.reply(edit self) -> Move fails NoMove {
     }
   }
 
+  claim if succeeds { not @is_win_recalled }
+
   // It never misses a winning move. Above `beginner`, it only lets the child win on the next move
   // if nothing could stop that. (Where it has seen a win, the child can't win at all.)
   claim if succeeds and can_force(old @board, :toy, 1) { @board.is_won_by(:toy) }
@@ -191,7 +205,7 @@ export fn Game.reply(edit self) -> Move fails NoMove {
   }
 
   search = @ready_search(:toy)
-  @advance(search.best(), search.win_within())
+  @advance(search.best(), search.win_within(), is_win_recalled: false)
 }
 
 // Suggests a pit for the child, once `think` has a move on the child's turn. Thinking about a hint
@@ -202,6 +216,18 @@ export fn Game.hint(self) -> u8 fails NoMove {
   claim if succeeds and @search is some(search) { result == search.best() }
 
   u8(@ready_search(:child).best())
+}
+
+// Saves the game, given what's in the two slots. It returns the record to write and its slot, or
+// none if the newest good record already holds this game.
+export fn Game.save(self, first: Record, second: Record) -> Write? {
+  slots.write_for(@snapshot(), first, second)
+}
+
+// Returns the game that was saved last, of those whose records are good.
+export fn Game.resume(first: Record, second: Record) -> Game fails NoGame {
+  saved = slots.load(first, second)
+  Game.at(saved.board, saved.level, saved.luck, saved.win_within, is_win_recalled: true)
 }
 
 // Says that `move` is legal, and that it's a true account of how `before` became `after`.
@@ -217,10 +243,20 @@ spec fn Game.keeps_settings_of(self, before: Game) -> Bool {
   @level == before.level and @luck == before.luck
 }
 
+// Says that the toy is following a win that it can force. Only a forged record gives it any other.
+spec fn Game.has_real_win(self) -> Bool {
+  @win_within is some(moves) and can_force(@board, :toy, moves)
+}
+
 // Says that the toy hasn't let go of a win that it had seen, and that a move has brought it closer.
 spec fn Game.keeps_win_of(self, before: Game) -> Bool {
   earlier = before.win_within else return true
-  @win_within is some(now) and if @board == before.board { now == earlier } else { now < earlier }
+  if not before.has_real_win() { return true }
+
+  @has_real_win()
+    and (before.is_win_recalled or not @is_win_recalled)
+    and @win_within is some(now)
+    and if @board == before.board { now == earlier } else { now < earlier }
 }
 
 // Says that this is the game `before`, after `count` more steps of thinking.
@@ -229,6 +265,7 @@ pub spec fn Game.is_after_steps(self, before: Game, count: Int) -> Bool {
     and @luck == before.luck
     and @board == before.board
     and @win_within == before.win_within
+    and @is_win_recalled == before.is_win_recalled
     and if before.search is some(search) {
       @search == search.after_steps(count)
     } else {
@@ -268,13 +305,38 @@ fn Game.progress(self) -> Progress {
   if search.is_done() { :done } else if search.has_move() { :has_move } else { :no_move }
 }
 
-fn Game.at(board: Board, level: Level, luck: u32, win_within: Depth? = none) -> Game {
-  proved require if win_within is some(moves) { can_force(board, :toy, moves) }
-  proved require if win_within is some(moves) and level != :hardest { moves <= 1 }
+fn Game.snapshot(self) -> Snapshot {
+  var win_within = @win_within
+
+  // A win counts as soon as it's seen, before its first move is played. A quicker way to a win
+  // that's already known isn't worth a write, since the search finds the quickest first.
+  if @board.turn == :toy and @search is some(search) and search.win_within() is some(rest) {
+    win_within = max(@win_within else 0, rest + 1)
+  }
+
+  Snapshot { level: @level, luck: @luck, board: @board, win_within }
+}
+
+fn Game.at(
+  board: Board,
+  level: Level,
+  luck: u32,
+  win_within: Depth? = none,
+  is_win_recalled: Bool = false,
+) -> Game {
+  proved require if win_within is some(moves) { level.could_see_win(board, moves) }
+  proved require if win_within is some(moves) and not is_win_recalled {
+    can_force(board, :toy, moves) and (level == :hardest or moves <= 1)
+  }
+
   claim result.level == level and result.luck == luck
   claim result.board == board and result.win_within == win_within and result.is_fresh()
+  claim result.is_win_recalled
+    == (is_win_recalled and win_within is not none and not board.is_over())
 
-  if board.is_over() { return Game { level, luck, board, search: none, win_within } }
+  if board.is_over() {
+    return Game { level, luck, board, search: none, win_within, is_win_recalled: false }
+  }
 
   var plan = hint_plan(luck)
   if board.turn == :toy {
@@ -285,7 +347,14 @@ fn Game.at(board: Board, level: Level, luck: u32, win_within: Depth? = none) -> 
     if win_within is some(moves) { plan.min_depth = max(plan.min_depth, moves) }
   }
 
-  Game { level, luck, board, search: Search.new(board, plan), win_within }
+  Game {
+    level,
+    luck,
+    board,
+    search: Search.new(board, plan),
+    win_within,
+    is_win_recalled: is_win_recalled and win_within is not none,
+  }
 }
 
 // Returns the search, if it has a move for `player`.
@@ -295,15 +364,24 @@ fn Game.ready_search(self, player: Player) -> read Search fails NoMove {
   if @search is some(search) and search.has_move() { search } else { fail :still_thinking }
 }
 
-fn Game.advance(edit self, column: Column, win_within: Depth?) -> Move {
+fn Game.advance(edit self, column: Column, win_within: Depth?, is_win_recalled: Bool) -> Move {
   proved require @board.is_legal(column)
-  proved require if win_within is some(moves) { can_force(@board.after(column), :toy, moves) }
-  proved require if win_within is some(moves) and @level != :hardest { moves <= 1 }
+  proved require if win_within is some(moves) { moves < @level.plan(@luck).max_depth }
+  proved require if win_within is some(moves) and not is_win_recalled {
+    can_force(@board.after(column), :toy, moves)
+  }
+
   claim is_played(result, old @board, @board) and result.from == (old @board).turn.pit(column)
-  claim @win_within == win_within and @board.turn != old @board.turn and @is_fresh()
+  claim @board.turn != old @board.turn and @is_fresh() and (is_win_recalled or not @is_win_recalled)
+  claim @win_within == win_within
+    or (@win_within is none and win_within is some(moves) and not can_force(@board, :toy, moves))
 
   move = Move.of(@board, column)
-  self = Game.at(@board.after(column), @level, @luck, win_within)
+  board = @board.after(column)
+
+  // A move can show that a recalled win was forged.
+  is_possible = win_within is some(moves) and @level.could_see_win(board, moves)
+  self = Game.at(board, @level, @luck, if is_possible { win_within } else { none }, is_win_recalled)
   move
 }
 

@@ -1,6 +1,8 @@
 import random
 import ./src/board { legal_moves, random_move, set_up }
+import ./src/record { flipped, forged, record_size }
 import ./src/search { board_near_end }
+import ./src/slots { Memory }
 
 fn Game.think_it_through(edit self) { expect @think(u32.max_value()).progress == :done }
 
@@ -96,9 +98,12 @@ test "a child who follows the hints beats the lower levels" {
 }
 
 // Tries every defense against a toy that's hurried as much as it allows, and expects it to win.
-fn expect_toy_wins(game: Game, moves: Int) {
-  expect game.view().toy_will_win
+fn expect_toy_wins(before: Game, moves: Int, has_power_cuts: Bool = false) {
+  // After a power cut, the toy keeps quiet until it has moved.
+  expect before.view().toy_will_win or (has_power_cuts and before.board.turn == :toy)
+  game = if has_power_cuts { before.after_power_cut() } else { before }
   if game.board.is_over() {
+    expect game.view().toy_will_win
     expect game.board.is_won_by(:toy)
     return
   }
@@ -108,13 +113,13 @@ fn expect_toy_wins(game: Game, moves: Int) {
     for pit in legal_moves(game.board) {
       var next = copy game
       _ = next.play(pit)
-      expect_toy_wins(next, moves - 1)
+      expect_toy_wins(next, moves - 1, has_power_cuts)
     }
   } else {
     var next = copy game
     while next.think(1).progress == :no_move {}
     _ = next.reply()
-    expect_toy_wins(next, moves - 1)
+    expect_toy_wins(next, moves - 1, has_power_cuts)
   }
 }
 
@@ -129,6 +134,7 @@ test "a win that's been seen is carried through, even if the toy is then hurried
     _ = game.reply()
     if game.win_within is some(moves) {
       expect_toy_wins(game, moves)
+      expect_toy_wins(game, moves, has_power_cuts: true)
       if moves >= 6 { long_wins += 1 }
     }
   }
@@ -177,4 +183,122 @@ test "the hardest level is usually working on its 12th move ahead when it stops"
   }
 
   expect depths.sum() >= 12 * depths.size and depths.size == 20
+}
+
+fn Memory.save(self, game: Game) -> Write? { game.save(@first, @second) }
+
+fn Memory.resume(self) -> Game { Game.resume(@first, @second) }
+
+// Saves a game, as firmware would.
+fn Memory.keep(edit self, game: Game) {
+  if @save(game) is some(write) { @put(write) }
+}
+
+fn Game.after_power_cut(self) -> Game {
+  var memory = Memory {}
+  memory.keep(self)
+  memory.resume()
+}
+
+// Plays the child's pits, which have one digit each, and lets the toy reply to all but the last.
+fn game_after(level: Level, luck: u32, pits: Str) -> Game {
+  var game = Game.new(level, :child, luck)
+  for digit in pits.bytes {
+    if game.board.turn == :toy { _ = game.answer() }
+    _ = game.play(digit - '0')
+  }
+
+  game
+}
+
+fn Game.answer(edit self) -> Move {
+  @think_it_through()
+  @reply()
+}
+
+const opened: Pits = [4, 4, 0, 5, 5, 5, 5, 4, 4, 4, 4, 4]
+const answered: Pits = [4, 4, 0, 5, 5, 5, 5, 0, 5, 5, 5, 5]
+
+test "a game is saved while the toy thinks, then after its reply, and then replaced" {
+  var game = game_after(:hardest, 7, "2"), memory = Memory {}
+  _ = game.think(1000)
+  expect memory.save(game)?.slot == :first
+  memory.keep(game)
+
+  game = memory.resume()
+  view = game.view()
+  expect view.level == :hardest and view.pits == opened and view.turn == :toy
+  expect view.child_store == 0 and view.toy_store == 0
+  expect game.think(u32.max_value()) == Thought { steps: 200_000, progress: :done }
+  expect game.reply().from == 7
+
+  write = memory.save(game) else panic("the toy has moved")
+  expect write.slot == :second
+  for bytes in 0..record_size {
+    memory.put(write, bytes)
+    expect memory.resume().view() == view
+  }
+
+  memory.put(write)
+  expect memory.resume().view().pits == answered and memory.resume().view().turn == :child
+  expect memory.save(game) is none
+  game.think_it_through()
+  _ = game.hint()
+  expect memory.save(game) is none
+  expect game.play(2) fails :empty_pit
+  expect memory.save(game) is none
+
+  new_game = Game.new(:beginner, :child, 1)
+  expect memory.save(new_game)?.slot == :first
+  memory.keep(new_game)
+  expect memory.resume() == new_game
+  for bit in 0..record_size * 8 {
+    damaged = Memory { ..memory, first: flipped(memory.first, bit) }
+    expect damaged.resume().view() == game.view()
+    expect damaged.save(new_game)?.slot == :first
+  }
+}
+
+test "resuming says why there's no game" {
+  expect Game.resume([0; record_size], [0xff; record_size]) fails :nothing_saved
+
+  var memory = Memory {}
+  memory.keep(game_after(:hardest, 7, "2"))
+  expect Game.resume(flipped(memory.first, 70), memory.second) fails :damaged
+  expect Game.resume(forged(memory.first, 8, 4), memory.second).view().pits == opened
+  expect Game.resume(forged(memory.first, 8, 5), memory.second) fails :damaged
+}
+
+test "the count of moves without a capture is kept, and so is the ending" {
+  var game = game_after(:easy, 7, "1500004502530323003021200350325132031")
+  _ = game.answer()
+  expect game.board == set_up([1, 1, 2, 1, 21, 3, 1, 2, 1, 12, 1, 0], 2, :child, 59)
+
+  game = game.after_power_cut()
+  _ = game.play(1)
+  view = game.view()
+  expect view.ending == :endless and view.child_store == 31 and view.toy_store == 17
+
+  game = game.after_power_cut()
+  expect game.view() == view
+  expect game.play(each(0..12)) fails :game_over
+  expect game.reply() fails :game_over
+}
+
+test "a win is kept from before its first move, through a power cut at every move" {
+  var game = game_after(:hardest, 4, "03205134"), memory = Memory {}
+  expect game.view().pits == [1, 1, 1, 0, 0, 2, 1, 4, 2, 4, 14, 11]
+  memory.keep(game)
+  var forgetful = memory.resume()
+  while forgetful.think(1).progress == :no_move {}
+  expect forgetful.reply().from == 10
+
+  expect game.think(u32.max_value()) == Thought { steps: 1394, progress: :done }
+  memory.keep(game)
+  game = memory.resume()
+  expect memory.save(game) is none
+  while game.think(1).progress == :no_move { expect memory.save(game) is none }
+  expect memory.save(game) is none
+  expect game.reply().from == 9
+  expect_toy_wins(game, game.win_within else panic("it has seen a win"), has_power_cuts: true)
 }
