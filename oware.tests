@@ -1,5 +1,5 @@
 import random
-import ./src/board { legal_moves, random_move, set_up }
+import ./src/board { legal_moves, odd_board, random_move, set_up }
 import ./src/record { flipped, forged, record_size }
 import ./src/search { board_near_end }
 import ./src/slots { Memory }
@@ -301,4 +301,75 @@ test "a win is kept from before its first move, through a power cut at every mov
   expect memory.save(game) is none
   expect game.reply().from == 9
   expect_toy_wins(game, game.win_within else panic("it has seen a win"), has_power_cuts: true)
+}
+
+test "a game goes on as it would have, wherever the power is cut" (level: Level, seed: u32) {
+  set_time_limit(120s)
+  var rng = random.new(seed), memory = Memory {}
+  var steady = Game.at(board_near_end(seed, 2 + rng.below(8)), level, seed), cut = copy steady
+  while not steady.board.is_over() {
+    for _ in 0..rng.below(3) {
+      _ = cut.think(u32(rng.below(1 << rng.below(13))))
+      memory.keep(cut)
+      cut = memory.resume()
+      expect memory.save(cut) is none
+      expect cut.view() == View { ..steady.view(), toy_will_win: false }
+    }
+
+    expect cut.think(u32.max_value()) == steady.think(u32.max_value())
+    if steady.board.turn == :toy {
+      expect cut.reply() == steady.reply() and cut == steady
+    } else {
+      expect cut.hint() == steady.hint()
+      pit = random_move(steady.board, edit rng)
+      expect cut.play(pit) == steady.play(pit)
+    }
+  }
+
+  expect cut == steady and cut.after_power_cut() == steady
+}
+
+test "a forged win is never announced, and play stays legal" (seed: u32, first: Player) {
+  var rng = random.new(seed), memory = Memory {}
+  memory.keep(Game.at(odd_board(edit rng, first), :hardest, seed))
+  memory.first = forged(memory.first, 24, u8(1 + rng.below(6)))
+
+  var game = memory.resume()
+  expect not game.view().toy_will_win
+  for _ in 0..8 {
+    if game.board.is_over() { break }
+    if game.board.turn == :child {
+      _ = game.play(random_move(game.board, edit rng))
+    } else {
+      while game.think(1).progress == :no_move {}
+      expect game.view().playable[game.reply().from]
+    }
+
+    if game.view().toy_will_win { expect_toy_wins(game, 6) }
+    memory.keep(game)
+    expect memory.resume().board == game.board
+  }
+}
+
+test "a forged win doesn't stop the child from winning, or the result from being saved" {
+  var memory = Memory {}
+  memory.keep(Game.at(set_up([3, 0, 0, 0, 0, 1, 1, 0, 0, 0, 0, 9], 23, :child), :hardest, 0))
+  memory.first = forged(memory.first, 24, each(1, 31))
+
+  var game = memory.resume()
+  _ = game.play(5)
+  expect game.view().child_store == 28 and not game.view().toy_will_win
+  expect game.after_power_cut() == game
+}
+
+test "a real win that's seen after a shorter one was forged is saved" {
+  var memory = Memory {}
+  memory.keep(game_after(:hardest, 4, "03205134"))
+  memory.first = forged(memory.first, 24, 1)
+
+  var game = memory.resume()
+  game.think_it_through()
+  game = game.after_power_cut()
+  while game.think(1).progress == :no_move {}
+  expect game.reply().from == 9 and game.view().toy_will_win
 }
