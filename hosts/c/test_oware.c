@@ -133,12 +133,134 @@ static uint32_t wins_by_hints(oware_Level level, uint32_t games) {
   return wins;
 }
 
+static oware_U8Array30 slots[2];
+
+// Saves a game, and resumes from each point where the power could cut that write.
+static void save_with_cuts(const oware_Game *game) {
+  oware_GameOrNoGame before = oware_Game_resume(&slots[0], &slots[1]);
+  oware_WriteOrNone write = oware_Game_save(game, &slots[0], &slots[1]);
+  if (!write.is_some) return;
+
+  for (int at = 0; at < oware_record_size; at++) {
+    oware_GameOrNoGame cut = oware_Game_resume(&slots[0], &slots[1]);
+    EXPECT(cut.kind == before.kind);
+    if (cut.kind == oware_GameOrNoGame_ok) EXPECT(!oware_Game_save(&before.ok, &slots[0], &slots[1]).is_some);
+    slots[write.value.slot].data[at] = write.value.record.data[at];
+  }
+
+  EXPECT(!oware_Game_save(game, &slots[0], &slots[1]).is_some);
+}
+
+static oware_Game resume(void) {
+  oware_GameOrNoGame resumed = oware_Game_resume(&slots[0], &slots[1]);
+  EXPECT(resumed.kind == oware_GameOrNoGame_ok);
+  return resumed.ok;
+}
+
+// Switches one toy off before every move, partway through its thinking, and leaves another on.
+static void play_with_power_cuts(oware_Level level, uint32_t luck) {
+  oware_Game steady, cut;
+  oware_Game_new(level, luck % 2, luck, &steady);
+  oware_Game_new(level, luck % 2, luck, &cut);
+  for (;;) {
+    oware_Game_think(&cut, random_below(20000));
+    save_with_cuts(&cut);
+    cut = resume();
+
+    oware_View expected = oware_Game_view(&steady), view = oware_Game_view(&cut);
+    EXPECT(memcmp(view.pits.data, expected.pits.data, 12) == 0 && view.turn == expected.turn);
+    EXPECT(view.child_store == expected.child_store && view.level == level);
+    EXPECT(view.ending.is_some == expected.ending.is_some);
+    if (view.ending.is_some) {
+      EXPECT(view.ending.value == expected.ending.value && view.toy_will_win == expected.toy_will_win);
+      return;
+    }
+
+    oware_Game_think(&cut, UINT32_MAX);
+    uint8_t pit = play_best(&steady, level).from;
+    EXPECT((view.turn == oware_Player_toy ? oware_Game_reply(&cut).ok : play_hint(&cut)).from == pit);
+  }
+}
+
+// Makes a record's check right, as README.md describes it.
+static void seal(oware_U8Array30 *record) {
+  uint32_t check = 0xffffffff;
+  for (int bit = 0; bit < 25 * 8; bit++) {
+    bool is_odd = (check ^ (record->data[bit / 8] >> bit % 8)) & 1;
+    check = check >> 1 ^ (is_odd ? 0xedb88320 : 0);
+  }
+
+  for (int at = 0; at < 4; at++) record->data[25 + at] = (uint8_t)(~check >> 8 * at);
+  record->data[29] = record->data[0];
+}
+
+static void expect_no_game(oware_NoGame reason) {
+  oware_GameOrNoGame resumed = oware_Game_resume(&slots[0], &slots[1]);
+  EXPECT(resumed.kind == oware_GameOrNoGame_failed && resumed.failed == reason);
+}
+
+static void resume_handmade_records(void) {
+  memset(&slots[0], 0, sizeof slots[0]);
+  memset(&slots[1], 0xff, sizeof slots[1]);
+  expect_no_game(oware_NoGame_nothing_saved);
+
+  slots[0] = (oware_U8Array30){{0, 1, 3, 1, 7, 0, 0, 0, 4, 4, 0, 5, 5, 5, 5, 4, 4, 4, 4, 4, 0, 0, 1, 255, 255}};
+  expect_no_game(oware_NoGame_damaged);
+  seal(&slots[0]);
+  oware_Game game = resume();
+  EXPECT(play_best(&game, oware_Level_hardest).from == 7);
+
+  slots[0].data[8] = 5;
+  seal(&slots[0]);
+  expect_no_game(oware_NoGame_damaged);
+
+  // The longest win that can be forged keeps the toy thinking, but only for each slice's budget.
+  slots[0].data[8] = 4;
+  slots[0].data[24] = 32;
+  seal(&slots[0]);
+  game = resume();
+  oware_Thought thought = oware_Game_think(&game, 1000000);
+  EXPECT(thought.steps == 1000000 && thought.progress == oware_Progress_no_move);
+  EXPECT(!oware_Game_view(&game).toy_will_win);
+}
+
+// Sets each byte of the newest record to every value, with a right check, and plays what's accepted.
+static void resume_forged_records(void) {
+  oware_Game game = resume();
+  memset(slots, 0xff, sizeof slots);
+  const oware_U8Array30 record = oware_Game_save(&game, &slots[0], &slots[1]).value.record;
+  for (int change = 0; change < 25 * 256; change++) {
+    slots[0] = record;
+    slots[0].data[change / 256] = (uint8_t)change;
+    seal(&slots[0]);
+    oware_GameOrNoGame resumed = oware_Game_resume(&slots[0], &slots[1]);
+    if (resumed.kind != oware_GameOrNoGame_ok) continue;
+
+    game = resumed.ok;
+    oware_View lights = oware_Game_view(&game);
+    while (!lights.ending.is_some) {
+      if (lights.turn == oware_Player_child) follow(&lights, press_buttons(&game, &lights), &game);
+      else if (oware_Game_think(&game, 100).progress == oware_Progress_no_move) break;
+      else follow(&lights, oware_Game_reply(&game).ok, &game);
+    }
+
+    int seeds = lights.child_store + lights.toy_store;
+    for (int pit = 0; pit < 12; pit++) seeds += lights.pits.data[pit];
+    EXPECT(seeds == 48 && (!lights.toy_will_win || lights.toy_store > 24));
+  }
+}
+
 int main(void) {
   EXPECT(sizeof(oware_Game) <= 1100);
   for (oware_Level level = oware_Level_beginner; level <= oware_Level_hardest; level++) {
     for (uint32_t luck = 0; luck < 40; luck++) play_game(level, luck % 2, luck);
     play_in_used_memory(level);
   }
+
+  for (uint32_t luck = 0; luck < 16; luck++) play_with_power_cuts(luck / 4, luck);
+  resume_forged_records();  // From a finished game.
+  resume_handmade_records();
+  resume_forged_records();  // From a game that has just begun.
 
   EXPECT(wins_by_hints(oware_Level_medium, 40) >= 38);
   EXPECT(wins_by_hints(oware_Level_hardest, 40) <= 4);
