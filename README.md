@@ -12,6 +12,9 @@ It builds for 64-bit processors only.
 Type 1 to 6 to play a pit, or h for a hint, and then Enter. hosts/c/toy.c is a small firmware with
 one loop, and out/oware.h describes each call.
 
+`out/toy easy 7 game.sav` also gives the luck and a save file. The toy then saves after every move,
+and on starting carries on an unfinished game at that game's own level.
+
 ## Call it
 ```c
 #include <stdio.h>

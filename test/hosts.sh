@@ -22,3 +22,34 @@ grep -q '^You sow 1: 2 3 4 5$' $out/game.txt
 tail -n 1 $out/game.txt | grep -q 'The toy wins\.$'
 
 echo h | $out/toy easy 1 | grep -q '^Try [1-6]\.$'
+
+# Another run carries on with the saved game, at that game's level.
+save=$out/save.bin
+rm -f $save
+echo 3 | $out/toy hardest 7 $save > $out/first.txt
+if grep -q 'damaged\|Carrying on' $out/first.txt; then exit 1; fi
+cp $save $out/opening.bin
+$out/toy beginner 1 $save < /dev/null > $out/second.txt
+grep -q '^Carrying on at the hardest level\.$' $out/second.txt
+grep -q '^toy  0    5  5  5  5  0  5$' $out/second.txt
+grep -q '^you  0    4  4  0  5  5  5$' $out/second.txt
+cmp $save $out/opening.bin
+
+# If the power cut the write of the toy's reply, it makes that reply again, and the game goes on as
+# it would have.
+head -c 45 $out/opening.bin > $save
+yes 123456 | head -n 2000 | $out/toy beginner 1 $save | sed -n '/^The toy sows/,$p' > $out/cut.txt
+(echo 3; yes 123456 | head -n 2000) | $out/toy hardest 7 | sed -n '/^The toy sows/,$p' > $out/steady.txt
+grep -q 'The toy wins\.$' $out/cut.txt
+cmp $out/cut.txt $out/steady.txt
+
+# A finished game gives way to a new one, and so does a damaged save, which is reported.
+$out/toy easy 1 < /dev/null > $out/new.txt
+$out/toy easy 1 $save < /dev/null | cmp - $out/new.txt
+head -c 29 $out/opening.bin > $save
+echo 1 | $out/toy easy 1 $save > $out/damaged.txt
+grep -q '^The saved game was damaged' $out/damaged.txt
+$out/toy medium 1 $save < /dev/null | grep -q '^Carrying on at the easy level\.$'
+
+if $out/toy easy 1 $out/no/such/folder < /dev/null 2> $out/error.txt; then exit 1; fi
+grep -q "^Can't open the save file" $out/error.txt

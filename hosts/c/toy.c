@@ -1,8 +1,10 @@
 // The toy's firmware, with standard input for its buttons and standard output for its lights.
 //
-//     toy [beginner|easy|medium|hardest] [LUCK]
+//     toy [beginner|easy|medium|hardest] [LUCK] [SAVE_FILE]
 //
-// The buttons 1 to 6 play the child's pits, from left to right, and h asks for a hint.
+// The buttons 1 to 6 play the child's pits, from left to right, and h asks for a hint. The save file
+// stands in for the two slots of lasting memory, and holds one after the other.
+#include <errno.h>
 #include <stdio.h>
 #include <stdlib.h>
 #include <string.h>
@@ -11,8 +13,13 @@
 
 enum { STEPS_PER_PASS = 500, ROW_SIZE = 6, PIT_COUNT = 12 };
 
+static const char *const levels[] = {"beginner", "easy", "medium", "hardest"};
+
 static oware_Game game;
 static bool wants_hint;
+
+static FILE *save_file;
+static oware_U8Array30 slots[2];
 
 // The move that the lights are tracing, one seed on each pass.
 static struct {
@@ -43,7 +50,44 @@ static void show_board(void) {
   printf("%s %s\n", endings[view.ending.value], lead > 0 ? "You win!" : lead < 0 ? "The toy wins." : "It's a draw.");
 }
 
-static void start_lights(oware_Move move) {
+static void fail(const char *what) {
+  perror(what);
+  exit(1);
+}
+
+// Reads the slots, and carries on with their game if it's unfinished.
+static void resume_game(const char *path) {
+  save_file = fopen(path, "r+b");
+  if (!save_file && errno == ENOENT) save_file = fopen(path, "w+b");
+  if (!save_file) fail("Can't open the save file");
+
+  memset(slots, 0xff, sizeof slots);  // What the file doesn't have yet is like erased memory.
+  if (fread(slots, 1, sizeof slots, save_file) < sizeof slots && ferror(save_file)) fail("Can't read the save file");
+
+  oware_GameOrNoGame resumed = oware_Game_resume(&slots[0], &slots[1]);
+  if (resumed.kind != oware_GameOrNoGame_ok) {
+    if (resumed.failed == oware_NoGame_damaged) puts("The saved game was damaged, so this is a new one.");
+  } else if (!oware_Game_view(&resumed.ok).ending.is_some) {
+    game = resumed.ok;
+    printf("Carrying on at the %s level.\n", levels[oware_Game_view(&game).level]);
+  }
+}
+
+// Writes just the one slot, so the other survives whatever happens.
+static void save_game(void) {
+  if (!save_file) return;
+  oware_WriteOrNone write = oware_Game_save(&game, &slots[0], &slots[1]);
+  if (!write.is_some) return;
+
+  slots[write.value.slot] = write.value.record;
+  if (fseek(save_file, write.value.slot * oware_record_size, SEEK_SET) != 0
+      || fwrite(write.value.record.data, oware_record_size, 1, save_file) != 1
+      || fflush(save_file) != 0) fail("Can't write the save file");
+}
+
+// A move is saved before it's shown, so switching off can't take back one that has been seen.
+static void save_and_show(oware_Move move) {
+  save_game();
   lights.is_busy = true;
   lights.move = move;
   lights.seeds_shown = 0;
@@ -74,19 +118,18 @@ static void press(int button) {
   if (button < '1' || button > '6') return;
 
   oware_MoveOrRefusal played = oware_Game_play(&game, button - '1');
-  if (played.kind == oware_MoveOrRefusal_ok) start_lights(played.ok);
+  if (played.kind == oware_MoveOrRefusal_ok) save_and_show(played.ok);
   else if (played.failed == oware_Refusal_empty_pit) puts("That pit is empty.");
   else if (played.failed == oware_Refusal_must_feed) puts("The toy has no seeds, so you have to give it some.");
   else puts("You can't play that now.");
 }
 
 static int usage(void) {
-  fputs("usage: toy [beginner|easy|medium|hardest] [LUCK]\n", stderr);
+  fputs("usage: toy [beginner|easy|medium|hardest] [LUCK] [SAVE_FILE]\n", stderr);
   return 2;
 }
 
 int main(int argc, char **argv) {
-  static const char *const levels[] = {"beginner", "easy", "medium", "hardest"};
   oware_Level level = oware_Level_beginner;
   while (argc > 1 && strcmp(argv[1], levels[level]) != 0) {
     if (++level > oware_Level_hardest) return usage();
@@ -94,9 +137,10 @@ int main(int argc, char **argv) {
 
   char *rest = "";
   uint32_t luck = argc > 2 ? (uint32_t)strtoul(argv[2], &rest, 10) : (uint32_t)time(NULL);
-  if (*rest || argc > 3) return usage();
+  if (*rest || argc > 4) return usage();
 
   oware_Game_new(level, oware_Player_child, luck, &game);
+  if (argc > 3) resume_game(argv[3]);
   show_board();
 
   // The firmware's one loop. The toy thinks while the lights are still tracing the child's move.
@@ -111,7 +155,7 @@ int main(int argc, char **argv) {
     } else if (view.ending.is_some) {
       return 0;
     } else if (is_toys_turn) {
-      if (is_done) start_lights(oware_Game_reply(&game).ok);
+      if (is_done) save_and_show(oware_Game_reply(&game).ok);
     } else if (wants_hint) {
       if (is_done) printf("Try %c.\n", label(oware_Game_hint(&game).ok));
       wants_hint = !is_done;
