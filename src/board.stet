@@ -141,12 +141,13 @@ pub fn Board.of(
   quiet_moves: u8,
   ending: Ending?,
 ) -> Board? {
-  claim if result is some(board) {
-    board.pits == pits
-      and board.stores == stores
-      and board.turn == turn
-      and board.quiet_moves == quiet_moves
-      and board.ending == ending
+  claim every board: Board {
+    (result == board)
+      == (board.pits == pits
+        and board.stores == stores
+        and board.turn == turn
+        and board.quiet_moves == quiet_moves
+        and board.ending == ending)
   }
 
   in_play = row_seeds(pits, :child) + row_seeds(pits, :toy)

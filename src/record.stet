@@ -1,5 +1,6 @@
 // The bytes of a saved game. README.md gives them one by one, and later firmware has to open them.
 
+import crc
 import ./board { Board, Ending, Pits, Player, pit_count }
 import ./level { Level }
 import ./search { Depth }
@@ -14,6 +15,7 @@ pub type Record = [u8; record_size]
 const format = 1
 const pits_at = 8
 const check_at = 25
+const polynomial: u32 = 0xedb8_8320
 
 // The byte for no ending, or for no win.
 const absent = 255
@@ -30,6 +32,8 @@ pub data Snapshot {
 
 // `number` says which of two records is the newer.
 pub fn Snapshot.record(self, number: u8) -> Record {
+  claim result[0] == number and is_intact(result) and @is_in(result)
+
   var record: Record = [0; record_size]
   record[0] = number
   record[1] = format
@@ -42,15 +46,22 @@ pub fn Snapshot.record(self, number: u8) -> Record {
   record[22] = @board.quiet_moves
   record[23] = if @board.ending is some(ending) { u8(Int(ending)) } else { absent }
   record[24] = @win_within else absent
+  spec body = record
   record.store_le32(check_at, check_of(record))
 
   // A write that's cut short doesn't get this far, so the two ends then differ.
   record[record_size - 1] = number
+  prove record[..25] == body[..25]
   record
 }
 
 // Returns the game that a record holds, or none if the record isn't good.
 pub fn Snapshot.of(record: Record) -> Snapshot? {
+  claim if result is some(snapshot) { is_intact(record) and snapshot.is_in(record) }
+  claim every snapshot: Snapshot {
+    if is_intact(record) and snapshot.is_in(record) { result == snapshot }
+  }
+
   if record[1] != format or record[record_size - 1] != record[0] { return none }
   if record.load_le32(check_at) != check_of(record) { return none }
 
@@ -66,13 +77,66 @@ pub fn Snapshot.of(record: Record) -> Snapshot? {
   Snapshot { level, luck: record.load_le32(4), board, win_within }
 }
 
+// Says that a record is in format 1, that its two ends match, and that its check is right.
+pub spec fn is_intact(record: Record) -> Bool {
+  record[1] == 1
+    and record[0] == record[29]
+    and record.load_le32(25) == crc.crc32_of(0, record[..25])
+}
+
+// Says that a record's bytes spell this game, as README.md's table has it.
+pub spec fn Snapshot.is_in(self, record: Record) -> Bool {
+  record[2] == match @level {
+    :beginner => 0
+    :easy => 1
+    :medium => 2
+    :hardest => 3
+  }
+    and record[3] == (if @board.turn == :child { 0 } else { 1 })
+    and record.load_le32(4) == @luck
+    and (every pit in 0..12 { record[8 + pit] == @board.pits[pit] })
+    and record[20] == @board.stores[0]
+    and record[21] == @board.stores[1]
+    and record[22] == @board.quiet_moves
+    and record[23] == match @board.ending {
+      some(:majority) => 0
+      some(:starved) => 1
+      some(:endless) => 2
+      none => 255
+    }
+    and record[24] == (@win_within else 255)
+}
+
+// Changing any one byte of a good record spoils it, and so does flipping one bit.
+pub proof fn one_changed_byte_is_caught(good: Record, altered: Record, at: Int) {
+  require 0 <= at < 30 and altered[at] != good[at]
+  require every other in 0..30 { other == at or altered[other] == good[other] }
+  claim Snapshot.of(good) is none or Snapshot.of(altered) is none
+
+  if at < 25 {
+    prove altered[..25] == good[..25].with_item_at(at, altered[at])
+    crc.crc32_shows_change(0, good[..25], at, altered[at])
+  } else {
+    prove altered[..25] == good[..25]
+  }
+}
+
 // Returns the CRC-32 of the bytes before the check. It goes a bit at a time, since the tables of
 // std's `crc` are larger than this whole library.
 fn check_of(record: Record) -> u32 {
+  claim result == crc.crc32_of(0, record[..25])
+
   var register = u32.max_value()
   for at in 0..check_at {
+    invariant register == crc.Crc.register_after(u32.max_value(), polynomial, record[..25], at)
+
     register ^= record[at]
-    for _ in 0..8 { register = (register >> 1) ^ (0xedb8_8320 * (register & 1)) }
+    spec before = register
+    for bit in 0..8 {
+      invariant register == crc.Crc.shift_bits(before, polynomial, bit)
+
+      register = (register >> 1) ^ (polynomial *% (register & 1))
+    }
   }
 
   ~register

@@ -1,4 +1,3 @@
-import crc
 import random
 import ./board { odd_board, random_move, set_up }
 

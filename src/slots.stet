@@ -17,12 +17,37 @@ data Saved { slot: Slot, number: u8, snapshot: Snapshot }
 
 // Returns the game in the newest good record.
 pub fn load(first: Record, second: Record) -> Snapshot fails NoGame {
+  claim succeeds == (Snapshot.of(first) is not none or Snapshot.of(second) is not none)
+  claim if succeeds { last_saved(first, second) == result }
+
   if newest(first, second) is some(saved) { return saved.snapshot }
   fail if is_blank(first) and is_blank(second) { :nothing_saved } else { :damaged }
 }
 
 // Returns the write that makes `snapshot` the newest game, or none if it already is.
 pub fn write_for(snapshot: Snapshot, first: Record, second: Record) -> Write? {
+  claim (result is none) == (last_saved(first, second) == snapshot)
+
+  // Once the write is done, it's the newest game.
+  claim if result is some(write) {
+    if write.slot == :first {
+      last_saved(write.record, second) == snapshot
+    } else {
+      last_saved(first, write.record) == snapshot
+    }
+  }
+
+  // Until then, nothing has changed.
+  claim if result is some(write) {
+    every cut: Record {
+      if write.slot == :first {
+        if is_cut(first, write.record, cut) { last_saved(cut, second) == last_saved(first, second) }
+      } else {
+        if is_cut(second, write.record, cut) { last_saved(first, cut) == last_saved(first, second) }
+      }
+    }
+  }
+
   var slot = Slot.first, number: u8 = 0
   if newest(first, second) is some(saved) {
     if saved.snapshot == snapshot { return none }
@@ -35,6 +60,24 @@ pub fn write_for(snapshot: Snapshot, first: Record, second: Record) -> Write? {
   replaced = if slot == :first { first } else { second }
   if replaced[record_size - 1] == number { number = number +% 1 }
   Write { slot, record: snapshot.record(number) }
+}
+
+// The game in the newest good record, as README.md says to find it.
+pub spec fn last_saved(first: Record, second: Record) -> Snapshot? {
+  if 1 <= (second[0] + 256 - first[0]) % 256 <= 127 {
+    Snapshot.of(second) else Snapshot.of(first)
+  } else {
+    Snapshot.of(first) else Snapshot.of(second)
+  }
+}
+
+// Says that a slot which held `before` holds `cut` after only part of `record` was written to it.
+pub spec fn is_cut(before: Record, record: Record, cut: Record) -> Bool {
+  any written in 0..30 {
+    every at in 0..30 {
+      cut[at] == if at < written { record[at] } else { before[at] }
+    }
+  }
 }
 
 fn newest(first: Record, second: Record) -> Saved? {
