@@ -4,11 +4,11 @@
 // 11 to 0.
 
 import ./src/board { Board, Column, Ending, Pits, Player, Refusal, pit_count, row_size }
-import ./src/forced { can_force, is_settled }
+import ./src/forced { can_force, is_settled, shorter_wins_count }
 import ./src/level { Level, hint_plan }
 import ./src/record { Record, Snapshot }
 import ./src/search { Depth, Plan, Search, steps_add_up }
-import ./src/slots { NoGame, Write }
+import ./src/slots { NoGame, Write, is_safe_save, last_saved }
 import ./src/trace { Move }
 
 must not panic
@@ -221,11 +221,18 @@ export fn Game.hint(self) -> u8 fails NoMove {
 // Saves the game, given what's in the two slots. It returns the record to write and its slot, or
 // none if the newest good record already holds this game.
 export fn Game.save(self, first: Record, second: Record) -> Write? {
+  claim is_safe_save(result, @snapshot(), first, second)
+
   slots.write_for(@snapshot(), first, second)
 }
 
 // Returns the game that was saved last, of those whose records are good.
 export fn Game.resume(first: Record, second: Record) -> Game fails NoGame {
+  claim succeeds == (last_saved(first, second) is not none)
+  claim if succeeds {
+    last_saved(first, second) == result.snapshot() and result.is_fresh()
+  }
+
   saved = slots.load(first, second)
   Game.at(saved.board, saved.level, saved.luck, saved.win_within, is_win_recalled: true)
 }
@@ -246,6 +253,10 @@ spec fn Game.keeps_settings_of(self, before: Game) -> Bool {
 // Says that the toy is following a win that it can force. Only a forged record gives it any other.
 spec fn Game.has_real_win(self) -> Bool {
   @win_within is some(moves) and can_force(@board, :toy, moves)
+}
+
+spec fn Game.has_unplayed_win(self) -> Bool {
+  @board.turn == :toy and @search is some(search) and search.has_seen_win()
 }
 
 // Says that the toy hasn't let go of a win that it had seen, and that a move has brought it closer.
@@ -306,12 +317,20 @@ fn Game.progress(self) -> Progress {
 }
 
 fn Game.snapshot(self) -> Snapshot {
+  claim result.level == @level and result.luck == @luck and result.board == @board
+  claim if @has_real_win() or not @has_unplayed_win() { result.win_within == @win_within }
+  claim if @has_unplayed_win() {
+    result.win_within is some(moves) and can_force(@board, :toy, moves)
+  }
+
   var win_within = @win_within
 
   // A win counts as soon as it's seen, before its first move is played. A quicker way to a win
   // that's already known isn't worth a write, since the search finds the quickest first.
   if @board.turn == :toy and @search is some(search) and search.win_within() is some(rest) {
     win_within = max(@win_within else 0, rest + 1)
+    prove can_force(@board, :toy, rest + 1)
+    proof shorter_wins_count(@board, :toy, max(@win_within else 0, rest + 1))
   }
 
   Snapshot { level: @level, luck: @luck, board: @board, win_within }
@@ -412,4 +431,22 @@ pub fn hints_change_nothing(game: Game, budget: u32, pit: Int) -> Bool {
   _ = alone.play(pit) catch _ { return true }
   _ = helped.play(pit) catch _ { return false }
   helped == alone
+}
+
+// What's true of a game that's resumed from slots where `game` was the last to be saved.
+pub proof fn resuming_carries_on(game: Game, first: Record, second: Record) {
+  require last_saved(first, second) == game.snapshot()
+
+  spec resumed = Game.resume(first, second)
+
+  claim resumed.board == game.board and resumed.keeps_settings_of(game)
+  claim resumed.view() == View { ..game.view(), toy_will_win: resumed.view().toy_will_win }
+  claim if game.board.is_over() { resumed == game }
+
+  // A win that the toy has seen is still there, and no further away.
+  claim if game.has_real_win() or game.has_unplayed_win() { resumed.has_real_win() }
+  claim if game.has_real_win() { resumed.win_within == game.win_within }
+
+  // Unless it has only just seen one, the thinking starts again exactly as it did before.
+  claim if game.has_real_win() or not game.has_unplayed_win() { resumed.plan() == game.plan() }
 }

@@ -26,27 +26,7 @@ pub fn load(first: Record, second: Record) -> Snapshot fails NoGame {
 
 // Returns the write that makes `snapshot` the newest game, or none if it already is.
 pub fn write_for(snapshot: Snapshot, first: Record, second: Record) -> Write? {
-  claim (result is none) == (last_saved(first, second) == snapshot)
-
-  // Once the write is done, it's the newest game.
-  claim if result is some(write) {
-    if write.slot == :first {
-      last_saved(write.record, second) == snapshot
-    } else {
-      last_saved(first, write.record) == snapshot
-    }
-  }
-
-  // Until then, nothing has changed.
-  claim if result is some(write) {
-    every cut: Record {
-      if write.slot == :first {
-        if is_cut(first, write.record, cut) { last_saved(cut, second) == last_saved(first, second) }
-      } else {
-        if is_cut(second, write.record, cut) { last_saved(first, cut) == last_saved(first, second) }
-      }
-    }
-  }
+  claim is_safe_save(result, snapshot, first, second)
 
   var slot = Slot.first, number: u8 = 0
   if newest(first, second) is some(saved) {
@@ -71,8 +51,26 @@ pub spec fn last_saved(first: Record, second: Record) -> Snapshot? {
   }
 }
 
+// Says that there's a write just when the last game saved isn't `snapshot`. Once it's done that one
+// is, and until then nothing has changed.
+pub spec fn is_safe_save(write: Write?, snapshot: Snapshot, first: Record, second: Record) -> Bool {
+  before = last_saved(first, second)
+  Write { slot, record } = write else return before == snapshot
+
+  before != snapshot
+    and if slot == :first {
+      last_saved(record, second) == snapshot and every cut: Record {
+        if is_cut(first, record, cut) { last_saved(cut, second) == before }
+      }
+    } else {
+      before is not none and last_saved(first, record) == snapshot and every cut: Record {
+        if is_cut(second, record, cut) { last_saved(first, cut) == before }
+      }
+    }
+}
+
 // Says that a slot which held `before` holds `cut` after only part of `record` was written to it.
-pub spec fn is_cut(before: Record, record: Record, cut: Record) -> Bool {
+spec fn is_cut(before: Record, record: Record, cut: Record) -> Bool {
   any written in 0..30 {
     every at in 0..30 {
       cut[at] == if at < written { record[at] } else { before[at] }
