@@ -46,12 +46,10 @@ pub fn Snapshot.record(self, number: u8) -> Record {
   record[22] = @board.quiet_moves
   record[23] = if @board.ending is some(ending) { u8(Int(ending)) } else { absent }
   record[24] = @win_within else absent
-  spec body = record
   record.store_le32(check_at, check_of(record))
 
   // A write that's cut short doesn't get this far, so the two ends then differ.
   record[record_size - 1] = number
-  prove record[..25] == body[..25]
   record
 }
 
@@ -113,12 +111,7 @@ pub proof fn one_changed_byte_is_caught(good: Record, altered: Record, at: Int) 
   require every other in 0..30 { other == at or altered[other] == good[other] }
   claim Snapshot.of(good) is none or Snapshot.of(altered) is none
 
-  if at < 25 {
-    prove altered[..25] == good[..25].with_item_at(at, altered[at])
-    crc.crc32_shows_change(0, good[..25], at, altered[at])
-  } else {
-    prove altered[..25] == good[..25]
-  }
+  if at < 25 { crc.crc32_shows_change(0, good[..25], at, altered[at]) }
 }
 
 // Returns the CRC-32 of the bytes before the check. It goes a bit at a time, since the tables of
