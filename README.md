@@ -1,8 +1,8 @@
 # Pocket Oware Opponent
 An oware opponent for a handheld toy's C firmware. It thinks in short slices, so the buttons and
 lights keep working while it picks a move. It keeps the board, traces each seed's path for the
-lights, and offers hints. A game is one 1 KB struct, the code is about 13 KB, and it needs no heap.
-It builds for 64-bit processors only.
+lights, offers hints, and saves a game in 30 bytes. A game is one 1 KB struct, the code is about
+18 KB, and it needs no heap. It builds for 64-bit processors only.
 
 ## Build it and play
     stet release oware.stet --lib c --freestanding -o out
@@ -38,7 +38,7 @@ int main(void) {
   }
 }
 ```
-- The child has pits 0 to 5, and the toy 6 to 11. `oware_Game_view` shows the board.
+- The child has pits 0 to 5, and the toy 6 to 11. `oware_Game_view` shows the board and level.
 - A step tries one move or takes one back. It averages under 50 ns on a desktop processor, so time
   some on the toy to choose a budget. The other calls don't search.
 - To hurry the toy, call `reply` as soon as `think` says `has_move`. That takes fewer than 60
@@ -53,6 +53,40 @@ int main(void) {
 | easy | The same, but guards against large captures and a loss | Under 60 | spots every capture | 41% |
 | medium | Looks at the child's reply, and gives nothing away on purpose | Under 60 | also looks at the toy's reply | 20% |
 | hardest | Looks about 12 moves ahead, counting both players' | 200,000 | only follows hints | 6% |
+
+## Save and resume
+The firmware has two slots of lasting memory, and reads and writes them itself.
+```c
+oware_U8Array30 slots[2];  // What the two slots hold now.
+
+// On switching on:
+oware_GameOrNoGame resumed = oware_Game_resume(&slots[0], &slots[1]);
+if (resumed.kind == oware_GameOrNoGame_ok) game = resumed.ok;
+else oware_Game_new(oware_Level_easy, oware_Player_child, luck, &game);  // resumed.failed says why.
+
+// After each move, or at any other moment:
+oware_WriteOrNone write = oware_Game_save(&game, &slots[0], &slots[1]);
+if (write.is_some) {
+  slots[write.value.slot] = write.value.record;
+  // Write that slot to lasting memory, from its first byte to its last.
+}
+```
+- `save` gives the slot that doesn't hold the newest good record, or the first if neither is good. It
+  gives nothing if that record already holds this game.
+- `resume` gives the game in the newest good record. With none, it fails with `nothing_saved` if each
+  slot is all 0x00 or all 0xFF, and otherwise with `damaged`. It returns the game by value, which
+  takes 1 KB of the caller's stack.
+- Each takes 1 to 2 microseconds on a desktop processor.
+- Thinking starts again after resuming, but a win that the toy had seen is kept, even one seen on a
+  move that it hadn't played. It has no move until it has found that win again, and in an unfinished
+  game `toy_will_win` is false until it has moved. A win that's first seen after a save is only kept
+  by another save.
+- **A forged record can make the toy think for very long.** The check only catches accidents, and only
+  a search can tell whether a record's win is real. On the hardest level, a false one leaves the toy
+  with no move until it has looked as far ahead as the record says, which is 32 moves at most. From
+  the opening board, 20 moves took 725 million steps, and each two more take five or six times as
+  many, so 32 would take weeks on a desktop processor. Each slice still keeps to its budget, so the
+  buttons work, and a new game can be started.
 
 ## A saved record
 A record has 30 bytes. Numbers of four bytes have their lowest byte first.
@@ -107,7 +141,7 @@ that comes first here.
   move.
 - **Waiting.** A move takes no more steps than the table says, and a hint no more than 20,000. With
   one legal move, or in a hurry, either takes fewer than 60. None of these limits covers the hardest
-  level once it has seen a forced win.
+  level once it has seen a forced win, or resumed a record that holds one.
 - **Levels.** A game keeps its level and luck, and thinks by that level's plan in src/level.stet. A
   hint has the same plan on every level, and thinking about one has no effect on the toy. The hardest
   level isn't `done` before 200,000 steps, nor a hint before 20,000, unless there's one legal move,
@@ -118,11 +152,23 @@ that comes first here.
 - **Blunders.** Every level takes a win that's one move away. Above beginner, the toy only leaves the
   child a winning move if it has no choice. Within the depth that it has finished searching, it never
   loses sooner than it has to.
+- **Records.** A record is laid out as the table says, and reads back as the game that was saved. One
+  with a wrong format or check isn't good, and nor is a good one with any one byte changed.
+- **Power cuts.** `save` has something to write exactly when the newest good record isn't this game.
+  Once that's written, `resume` gives this game. If only its first bytes are written, `resume` gives
+  the game that it gave before, or none if it gave none. That holds whatever the slots held.
+- **Resuming.** A resumed game has the same level, luck, board and view, except that `toy_will_win`
+  may differ, and a finished one is the same in every way. A win that the toy had seen is still a
+  forced win that each move keeps and brings closer, and the toy announces it on its next move.
+  Unless the toy had just seen a new win, or was following a forged one, the thinking starts again
+  by the same plan as before.
+- **Forged records.** Whatever the slots hold, a resumed game has 48 seeds and a legal move unless
+  it's over, and the rest of this list holds for it. The toy only announces a win that it can force.
 - No call panics. `oware_Game_new` does trap if its level or player isn't one of the constants. That
   check is made at run time.
 
 The proofs are about the Stet source, and not the machine code. They hold for a game that
-`oware_Game_new` made and only these calls have changed.
+`oware_Game_new` or `oware_Game_resume` made and only these calls have changed.
 
 A release's oware.h lists two of `Game`'s claims, `every method` and `every pub method`, as "not
 proved". They are proved, one method at a time, as `stet prove --list-claims` shows. `play`, `think`
@@ -138,7 +184,11 @@ calls every claim "not proved", since a build doesn't try them.
 - How strong the levels and hints are, and how far ahead the hardest level gets with its steps. They
   were tuned against simulated children, not real ones. The table's rates are from 20,000 games a
   level (1,200 for hardest), and the tests check them roughly, on fewer.
+- That a toy which is resumed just after seeing a new win picks the same winning move.
+- Which slot a save picks, beyond that it never spoils the newest good record.
 - Which reason a refused call gives.
 - The C interface, by whole games in hosts/c/test_oware.c, and that the built library needs no heap.
+- The sample toy and its save file.
 
-How long a step takes was only measured.
+How long a step, a save or a resume takes was only measured. Damage to several bytes is left to the
+CRC-32, which lets about one in four billion through.
