@@ -1,13 +1,11 @@
 # Notes
 
 ## Open questions
-The ticket on saving left these open, so they were decided here. The owner may want them otherwise.
-- **Which saved games break the rules?** One with other than 48 seeds, one that should have ended or
-  whose ending doesn't fit its stores and count of moves, and one with a win that its level couldn't
-  have seen or that the toy didn't go on to win. Nothing asks whether play could reach the board.
-- **In what order does the firmware write a slot?** This assumes from the first byte to the last,
-  over the old bytes, and then a cut write is always caught. In any other order, or after an erase,
-  it's left to the check, like other damage.
+- **May the child stop a game that the toy has seen it will win?** The ticket on stopping doesn't say,
+  but counting the seeds there could turn that win into a draw or a loss, against rules 4, 9 and 10.
+  So the toy turns down just those requests, with a fourth reason, `play_on`. It still agrees if the
+  count gives it the win. This is the same on every level, since easy and medium can announce a win
+  too. The owner may want to relax those rules instead.
 
 ## Rules that must always hold
 1. **The buttons never freeze.** A slice of thinking never takes more steps than it was given, and
@@ -26,6 +24,9 @@ The ticket on saving left these open, so they were decided here. The owner may w
    is still won.
 10. **No bytes in the slots can crash the library or start an illegal game.** Even from a forged
     record, the toy never announces a win that it can't force.
+11. **Stopping is fair.** It gives each player exactly the seeds in their own row.
+12. **Stopping is the child's choice.** A game in which the child never asks to stop goes move for
+    move as it would without that house rule.
 
 ## Other rules
 - The same level, luck, moves and thinking always give the same game.
@@ -39,6 +40,9 @@ The ticket on saving left these open, so they were decided here. The owner may w
   than 5 seeds, and more than the toy's own move just took. Apart from that guard, it takes a capture
   whenever it has one, as the beginner does, unless the game could end there.
 - The level is fixed for the whole game.
+- A win from a record turns down a request to stop just as any seen win does. It could be forged, so
+  `play_on` doesn't mean that the toy will win, and the firmware mustn't show it as that.
+- Nothing asks whether play could reach a saved board.
 - Thinking only gives a save something to write when the toy first sees a win.
 - A damaged slot beside a good one isn't reported. Resuming just gives the good one's game.
 - The sample toy doesn't save a new game until its first move. It takes a save file that's missing or
