@@ -71,6 +71,8 @@ pub data View {
   // move.
   toy_will_win: Bool,
   level: Level,
+  // How many moves in a row have had no capture, counting both players'.
+  quiet_moves: u8,
 }
 
 // How far the thinking has got: there's no move yet, there's one that more steps may improve, or
@@ -99,6 +101,7 @@ export fn Game.new(level: Level, first: Player, luck: u32) -> Game {
 export fn Game.view(self) -> View {
   claim result.pits == @board.pits and [result.child_store, result.toy_store] == @board.stores
   claim result.turn == @board.turn and result.ending == @board.ending and result.level == @level
+  claim result.quiet_moves == @board.quiet_moves
   claim every pit in 0..pit_count { result.playable[pit] == @board.allows(pit) }
   claim result.toy_will_win == (@win_within is not none and not @is_win_recalled)
   claim if result.toy_will_win { @has_real_win() }
@@ -118,6 +121,7 @@ export fn Game.view(self) -> View {
     ending: @board.ending,
     toy_will_win: @win_within is not none and not @is_win_recalled,
     level: @level,
+    quiet_moves: @board.quiet_moves,
   }
 }
 

@@ -26,6 +26,15 @@ test "the view gives the level" (level: Level) {
   expect Game.new(level, :child, 0).view().level == level
 }
 
+test "the view counts the moves since the last capture" {
+  var game = Game.at(set_up([3, 0, 0, 0, 0, 1, 1, 0, 0, 0, 0, 9], 15, :child, 7), :easy, 0)
+  expect game.view().quiet_moves == 7
+
+  (pit, count) = each((0, 8), (5, 0))
+  _ = game.play(pit)
+  expect game.view().quiet_moves == count
+}
+
 test "a move that's refused changes nothing" (pit: Int) {
   before = Game.at(set_up([1, 0, 4, 0, 1, 0, 0, 0, 0, 0, 0, 0], 20, :child), :easy, 0)
   var game = copy before

@@ -28,6 +28,8 @@ static void follow(oware_View *lights, oware_Move move, const oware_Game *game) 
   EXPECT(memcmp(lights->pits.data, view.pits.data, 12) == 0);
   EXPECT(lights->child_store == view.child_store && lights->toy_store == view.toy_store);
   EXPECT(view.toy_will_win || !lights->toy_will_win);
+  bool has_captured = memcmp(move.captured.data, (uint8_t[12]){0}, 12) != 0;
+  EXPECT(view.quiet_moves == (has_captured ? 0 : lights->quiet_moves + 1));
   *lights = view;
 }
 
