@@ -16,6 +16,11 @@ pub const seed_count = 48
 // The house rule for endless games: this many moves in a row with no capture end the game.
 pub const quiet_limit = 60
 
+// The house rule for stopping: the child may ask after this many moves in a row with no capture, if
+// the pits have no more than this many seeds.
+const stop_quiet_moves = 20
+const stop_seeds = 12
+
 pub type Pit = Int where 0 <= it < pit_count
 
 // A pit's place in its row, counted from its owner's left.
@@ -104,8 +109,8 @@ pub fn capture(edit pits: Pits, last: Pit, victim: Player) -> Int {
 pub type Refusal = game_over | wrong_turn | no_such_pit | not_your_pit | empty_pit | must_feed
 
 // Why a game ended: a player captured more than half of the seeds, a player with no seeds couldn't
-// be fed, or nobody captured for 60 moves.
-pub type Ending = majority | starved | endless
+// be fed, nobody captured for 60 moves, or the toy agreed when the child asked to stop.
+pub type Ending = majority | starved | endless | agreed
 
 pub type Board {
   pub readonly pits: Pits,
@@ -128,6 +133,7 @@ pub type Board {
   claim @quiet_moves <= quiet_limit
   claim if @ending == :majority { @quiet_moves == 0 }
   claim if @ending == :endless { @quiet_moves == quiet_limit }
+  claim if @ending == :agreed { fits_a_stop(@stores, @turn, @quiet_moves) }
 
 pub fn Board.new(first: Player) -> Board {
   Board { pits: [4; pit_count], stores: [0, 0], turn: first, quiet_moves: 0, ending: none }
@@ -158,6 +164,7 @@ pub fn Board.of(
     some(:majority) => in_play == 0 and stores[0] != stores[1] and quiet_moves == 0
     some(:starved) => in_play == 0
     some(:endless) => in_play == 0 and quiet_moves == quiet_limit
+    some(:agreed) => in_play == 0 and fits_a_stop(stores, turn, quiet_moves)
   }
 
   if is_possible { Board { pits, stores, turn, quiet_moves, ending } } else { none }
@@ -226,6 +233,35 @@ pub fn Board.after(self, column: Column) -> Board {
   }
 
   Board { pits, stores, turn, quiet_moves, ending }
+}
+
+// Says whether the house rule lets the child ask to stop.
+pub fn Board.can_stop(self) -> Bool {
+  claim result == @allows_stopping()
+
+  not @is_over()
+    and @turn == :child
+    and @quiet_moves >= stop_quiet_moves
+    and row_seeds(@pits, :child) + row_seeds(@pits, :toy) <= stop_seeds
+}
+
+// Returns the board once the players have agreed to stop, and each has kept their own row.
+pub fn Board.stopped(self) -> Board {
+  proved require @can_stop()
+  claim @stops_as(result)
+
+  stores = [
+    u8(@store(:child) + row_seeds(@pits, :child)),
+    u8(@store(:toy) + row_seeds(@pits, :toy)),
+  ]
+  Board { ..self, pits: [0; pit_count], stores, ending: :agreed }
+}
+
+// A game is stopped on the child's turn, when neither a majority nor the 60-move rule has ended it.
+fn fits_a_stop(stores: [u8; 2], turn: Player, quiet_moves: u8) -> Bool {
+  turn == :child
+    and stop_quiet_moves <= quiet_moves < quiet_limit
+    and max(stores[0], stores[1]) <= seed_count / 2 + stop_seeds
 }
 
 // Any pit that has seeds may be played, except that when the other row is empty, they have to

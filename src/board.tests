@@ -148,6 +148,26 @@ test "a 25th seed is the reason that's given, even if a row can't be fed" {
   expect board.ending == :majority and board.stores == [25, 23]
 }
 
+test "stopping takes the child's turn, 20 moves with no capture, and 12 seeds or fewer" {
+  twelve: Pits = [0, 5, 1, 0, 1, 3, 0, 1, 0, 0, 0, 1]
+  expect set_up(twelve, 20, :child, each(20, 59)).can_stop()
+  expect not set_up(twelve, 20, :child, each(0, 19)).can_stop()
+  expect not set_up(twelve, 20, :toy, 20).can_stop()
+  expect not set_up([0, 5, 1, 0, 1, 3, 0, 1, 0, 0, 0, 2], 20, :child, each(20, 59)).can_stop()
+}
+
+test "stopping gives each player their own row, even if that's all or none of the seeds" {
+  pit = each(0..12)
+  var pits: Pits = [0; pit_count]
+  pits[pit] += 11
+  pits[5] += 1
+  board = set_up(pits, 24, :child, 33).stopped()
+  expect board.stores == if pit < 6 { [36, 12] } else { [25, 23] }
+  expect board.pits == [0; 12] and board.ending == :agreed
+  expect board.turn == :child and board.quiet_moves == 33
+  expect not board.can_stop() and legal_moves(board).is_empty()
+}
+
 test "every board of a game can be rebuilt from its parts" (seed: u32, first: Player) {
   var rng = random.new(seed), board = odd_board(edit rng, first)
   while not board.is_over() {
@@ -177,6 +197,15 @@ test "an ending that doesn't fit the board isn't built" {
   expect Board.of([0; 12], [30, 18], :toy, 1, :majority) is none
   expect Board.of([0; 12], [30, 18], :toy, 59, :endless) is none
   expect Board.of([0; 12], [30, 18], :toy, 61, each(Ending.all)) is none
+}
+
+test "a stopped game is only built if it fits the house rule" {
+  expect Board.of([0; 12], each([36, 12], [24, 24], [12, 36]), :child, each(20, 59), :agreed)
+    is not none
+  expect Board.of([0; 12], [30, 18], :child, each(0, 19, 60), :agreed) is none
+  expect Board.of([0; 12], [30, 18], :toy, 20, :agreed) is none
+  expect Board.of([0; 12], each([37, 11], [11, 37]), :child, 20, :agreed) is none
+  expect Board.of([1; 12], [20, 16], :child, 20, :agreed) is none
 }
 
 // The rules as a rule book words them, with the board turned so that the mover's row comes first.
@@ -212,6 +241,12 @@ fn Model.is_over(self) -> Bool {
   @theirs >= 25 or @quiet == 60 or [0, 1, 2, 3, 4, 5].all(from => @play(from) is none)
 }
 
+// Returns the mover's store and the other player's after stopping, or none if it's too early.
+fn Model.stop(self) -> (Int, Int)? {
+  if @quiet < 20 or @pits.sum() > 12 { return none }
+  (@mine + @pits[..6].sum(), @theirs + @pits[6..].sum())
+}
+
 // Plays random moves from `start` to the end of the game, on both the board and the model.
 fn expect_rule_book_game(start: Board, edit rng: random.Rng) {
   var board = copy start
@@ -231,6 +266,12 @@ fn expect_rule_book_game(start: Board, edit rng: random.Rng) {
 
     for column in 0..6 {
       expect board.is_legal(column) == (model.play(column) is not none)
+    }
+
+    expect board.can_stop() == (board.turn == :child and model.stop() is not none)
+    if board.can_stop() {
+      stopped = board.stopped()
+      expect model.stop() == (stopped.store(:child), stopped.store(:toy))
     }
 
     column = random_move(board, edit rng)

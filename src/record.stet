@@ -100,6 +100,7 @@ pub spec fn Snapshot.is_in(self, record: Record) -> Bool {
       some(:majority) => 0
       some(:starved) => 1
       some(:endless) => 2
+      some(:agreed) => 3
       none => 255
     }
     and record[24] == (@win_within else 255)

@@ -30,7 +30,7 @@ test "a record is laid out as README.md says" {
 test "levels and endings have README.md's numbers" {
   (level, level_byte) = each((Level.beginner, 0), (:easy, 1), (:medium, 2), (:hardest, 3))
   (ending, ending_byte, quiet_moves) =
-    each((Ending.majority, 0, 0), (:starved, 1, 5), (:endless, 2, 60))
+    each((Ending.majority, 0, 0), (:starved, 1, 5), (:endless, 2, 60), (:agreed, 3, 20))
   board = Board.of([0; 12], [30, 18], :child, u8(quiet_moves), ending) else panic("it's possible")
   record = Snapshot { level, luck: 0, board, win_within: none }.record(0)
   expect record[2] == level_byte and record[3] == 0
@@ -67,6 +67,7 @@ test "a right check doesn't excuse an unknown format, or a game that breaks the 
     (22, 60),
     (23, 1),
     (23, 3),
+    (23, 4),
     (24, 0),
     (24, 33),
   )

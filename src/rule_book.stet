@@ -93,3 +93,19 @@ pub spec fn Board.becomes(self, from: Pit, next: Board) -> Bool {
         and next.stores[1] == toy_store + left[6..].sum()
     }
 }
+
+// The child may ask to stop on their own turn, once at least 20 moves in a row have had no capture
+// and at most 12 seeds are left in the pits.
+pub spec fn Board.allows_stopping(self) -> Bool {
+  @ending is none and @turn == :child and @quiet_moves >= 20 and @pits.sum() <= 12
+}
+
+// Says that `next` is the board after stopping. Each player keeps exactly their own row.
+pub spec fn Board.stops_as(self, next: Board) -> Bool {
+  next.ending == :agreed
+    and next.pits == [0; 12]
+    and next.stores[0] == @stores[0] + @pits[..6].sum()
+    and next.stores[1] == @stores[1] + @pits[6..].sum()
+    and next.turn == @turn
+    and next.quiet_moves == @quiet_moves
+}

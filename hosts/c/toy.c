@@ -36,6 +36,7 @@ static void show_board(void) {
     [oware_Ending_majority] = "More than half of the seeds are captured.",
     [oware_Ending_starved] = "An empty row can't be fed.",
     [oware_Ending_endless] = "Nobody has captured for a long time.",
+    [oware_Ending_agreed] = "You both agreed to stop.",
   };
   oware_View view = oware_Game_view(&game);
 
