@@ -87,6 +87,11 @@ pub data Thought {
 
 pub type NoMove = game_over | wrong_turn | still_thinking
 
+// Why a request to stop is turned down, in the order that they're checked. `play_on` means that the
+// toy wants to play the game out. Don't show it as a win for the toy: only `toy_will_win` says
+// that.
+pub type NoStop = game_over | wrong_turn | too_early | play_on
+
 // Starts a game. `luck` varies the toy's play, so pass a different number each time, such as a
 // timer's count.
 export fn Game.new(level: Level, first: Player, luck: u32) -> Game {
@@ -220,6 +225,27 @@ export fn Game.hint(self) -> u8 fails NoMove {
   claim if succeeds and @search is some(search) { result == search.best() }
 
   u8(@ready_search(:child).best())
+}
+
+// Asks to stop and count, which the child may do on their own turn after 20 moves in a row with no
+// capture, if the pits have at most 12 seeds. It returns the seeds that go from each pit to the
+// store of the pit's owner. A request that's turned down changes nothing.
+export fn Game.stop(edit self) -> Pits fails NoStop {
+  if @board.is_over() { fail :game_over }
+  if @board.turn != :child { fail :wrong_turn }
+  if not @board.can_stop() { fail :too_early }
+
+  // The toy is a good sport, but never gives up a win that it has seen. That goes for a recalled
+  // one too, or switching off and on would get the child out of it.
+  board = @board.stopped()
+  if @win_within is not none and not board.is_won_by(:toy) { fail :play_on }
+
+  kept = @board.pits
+  @board = board
+  @search = none
+  @win_within = @win_within.map(_ => 0)
+  @is_win_recalled = false
+  kept
 }
 
 // Saves the game, given what's in the two slots. It returns the record to write and its slot, or

@@ -106,7 +106,13 @@ test "a child who follows the hints beats the lower levels" {
   expect game.hint() fails :game_over
 }
 
-// Tries every defense against a toy that's hurried as much as it allows, and expects it to win.
+fn Game.after_stopping(take self) -> Game? {
+  _ = @stop() catch _ { return none }
+  self
+}
+
+// Tries every defense, including asking to stop, against a toy that's hurried as much as it allows,
+// and expects it to win.
 fn expect_toy_wins(before: Game, moves: Int, has_power_cuts: Bool = false) {
   // After a power cut, the toy keeps quiet until it has moved.
   expect before.view().toy_will_win or (has_power_cuts and before.board.turn == :toy)
@@ -119,6 +125,7 @@ fn expect_toy_wins(before: Game, moves: Int, has_power_cuts: Bool = false) {
 
   expect moves > 0
   if game.board.turn == :child {
+    if game.after_stopping() is some(stopped) { expect_toy_wins(stopped, 0, has_power_cuts) }
     for pit in legal_moves(game.board) {
       var next = copy game
       _ = next.play(pit)
@@ -381,4 +388,141 @@ test "a real win that's seen after a shorter one was forged is saved" {
   game = game.after_power_cut()
   while game.think(1).progress == :no_move {}
   expect game.reply().from == 9 and game.view().toy_will_win
+}
+
+// Plays the child's pits, and lets the toy reply to them all.
+fn childs_turn_after(level: Level, luck: u32, pits: Str) -> Game {
+  var game = game_after(level, luck, pits)
+  _ = game.answer()
+  game
+}
+
+fn Game.expect_view(self, pits: Pits, child_store: u8, toy_store: u8, quiet_moves: u8) {
+  view = @view()
+  expect view.pits == pits and view.child_store == child_store and view.toy_store == toy_store
+  expect view.quiet_moves == quiet_moves
+}
+
+fn Game.expect_no_stop(self, reason: NoStop) {
+  var asked = copy self
+  _ = asked.stop() catch e {
+    expect e == reason and asked == self
+    return
+  }
+
+  panic("the toy agreed to stop")
+}
+
+test "the child may stop on their own turn, after 20 moves with no capture" {
+  var game = childs_turn_after(:easy, 7, "315452201534531452543")
+  game.expect_view([0, 0, 0, 0, 1, 1, 0, 1, 1, 2, 0, 4], 24, 14, quiet_moves: 19)
+  game.expect_no_stop(:too_early)
+
+  _ = game.play(4)
+  game.expect_no_stop(:wrong_turn)
+
+  _ = game.answer()
+  expect game.view().quiet_moves == 21
+  expect game.stop() == [0, 0, 0, 0, 0, 2, 0, 0, 2, 2, 0, 4]
+  game.expect_view([0; 12], 26, 22, quiet_moves: 21)
+}
+
+test "a stopped game is over, and is saved like any other" {
+  var game = childs_turn_after(:easy, 7, "3154522015345314525434"), memory = Memory {}
+  _ = game.stop()
+  view = game.view()
+  expect view.ending == :agreed and view.turn == :child and view.quiet_moves == 21
+  expect not view.playable.has(true)
+  expect game.think(100) == Thought { steps: 0, progress: :done }
+  expect game.play(each(0..12)) fails :game_over
+  expect game.reply() fails :game_over
+  expect game.hint() fails :game_over
+  game.expect_no_stop(:game_over)
+
+  memory.keep(game)
+  expect memory.resume().view() == view
+  expect memory.save(memory.resume()) is none
+}
+
+test "it's too early to stop with 13 seeds in the pits" {
+  game = childs_turn_after(:easy, 7, "5352410432543450123450")
+  game.expect_view([0, 1, 0, 0, 0, 0, 0, 2, 0, 1, 9, 0], 23, 12, quiet_moves: 21)
+  game.expect_no_stop(:too_early)
+}
+
+test "a game that's over comes before the wrong turn, and that before too early" {
+  Game.new(each(Level.all), :toy, 0).expect_no_stop(:wrong_turn)
+
+  var game = Game.at(set_up([3, 0, 0, 0, 0, 1, 1, 0, 0, 0, 0, 9], 23, :child), :easy, 0)
+  _ = game.play(5)
+  expect game.view().turn == :toy
+  game.expect_no_stop(:game_over)
+}
+
+test "the child can lose by stopping" {
+  var game = childs_turn_after(:easy, 7, "413020135345254135421532435")
+  game.expect_view([0, 0, 0, 0, 1, 0, 1, 0, 0, 0, 0, 3], 22, 21, quiet_moves: 20)
+  _ = game.stop()
+  game.expect_view([0; 12], 23, 25, quiet_moves: 20)
+}
+
+test "the hardest level agrees to a draw, partway through a hint" {
+  var game = childs_turn_after(:hardest, 560, "252150212500125312422051453423451203")
+  game.expect_view([0, 1, 0, 0, 1, 0, 0, 2, 0, 0, 1, 4], 22, 17, quiet_moves: 21)
+  expect game.think(100).steps == 100
+  _ = game.stop()
+  game.expect_view([0; 12], 24, 24, quiet_moves: 21)
+  expect game.think(100) == Thought { steps: 0, progress: :done }
+}
+
+// A record from before games could be stopped. It's on medium, and the child may just ask.
+const older_record: Record = [
+  0x00, 0x01, 0x02, 0x00, 0x07, 0x00, 0x00, 0x00, 0x00, 0x05, 0x01, 0x00, 0x01, 0x03, 0x00, 0x01,
+  0x00, 0x00, 0x00, 0x01, 0x14, 0x10, 0x14, 0xff, 0xff, 0x87, 0xf4, 0xdf, 0xc1, 0x00,
+]
+
+test "an older record opens, and on every level the toy agrees to lose it" {
+  record = each(older_record, forged(older_record, 2, each(0, 1, 3)))
+  var game = Memory { first: record }.resume()
+  game.expect_view([0, 5, 1, 0, 1, 3, 0, 1, 0, 0, 0, 1], 20, 16, quiet_moves: 20)
+  _ = game.stop()
+  game.expect_view([0; 12], 30, 18, quiet_moves: 20)
+}
+
+test "stopping doesn't get the child out of a seen win, even after a power cut" {
+  // Counting the seeds would give the child a draw in the first two games, and a win in the last.
+  (level, luck, pits) = each(
+    (Level.hardest, 44, "2521502152001212032342501254535400000123545013"),
+    (:medium, 1766, "2404042514254015035203412053413254354501234501234"),
+    (:easy, 17770, "14553031244053540425414302412301234"),
+  )
+  game = childs_turn_after(level, u32(luck), pits)
+  expect game.board.can_stop() and not game.board.stopped().is_won_by(:toy)
+  game.expect_no_stop(:play_on)
+  game.after_power_cut().expect_no_stop(:play_on)
+  expect_toy_wins(game, game.win_within else panic("it has seen a win"))
+}
+
+test "a toy that has seen a win agrees to stop if it wins the count" {
+  var game =
+    childs_turn_after(:hardest, 20, "25021254014212414301150313420240002235400132412350314234")
+  var resumed = game.after_power_cut()
+  expect game.view().toy_will_win
+  expect game.stop() == resumed.stop()
+  game.expect_view([0; 12], 18, 30, quiet_moves: 20)
+  expect game.view().toy_will_win and resumed == game and game.after_power_cut() == game
+}
+
+test "a forged win isn't announced when the toy turns a stop down" {
+  game = Memory { first: forged(older_record, 24, 1) }.resume()
+  game.expect_no_stop(:play_on)
+  expect not game.view().toy_will_win
+}
+
+test "a loss that only a hint has seen doesn't keep the child from stopping" {
+  var game = Game.at(set_up([0, 0, 0, 0, 0, 1, 0, 2, 1, 0, 0, 0], 23, :child, 20), :hardest, 0)
+  expect game.board.after(5).is_won_by(:toy) and legal_moves(game.board) == [5]
+  game.think_it_through()
+  _ = game.stop()
+  game.expect_view([0; 12], 24, 24, quiet_moves: 20)
 }
