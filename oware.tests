@@ -526,3 +526,27 @@ test "a loss that only a hint has seen doesn't keep the child from stopping" {
   _ = game.stop()
   game.expect_view([0; 12], 24, 24, quiet_moves: 20)
 }
+
+test "on odd boards, a stop is fair and no power cut changes it" (level: Level, seed: u32) {
+  var rng = random.new(seed), game = Game.at(odd_board(edit rng, :toy), level, seed)
+  while not game.board.is_over() {
+    if game.board.turn == :toy {
+      while game.think(300).progress == :no_move {}
+      _ = game.reply()
+      continue
+    }
+
+    before = game.view()
+    child_store = u8(before.child_store + before.pits[..6].sum())
+    is_due = before.quiet_moves >= 20 and before.pits.sum() <= 12
+    stopped = game.after_stopping()
+    expect (stopped is not none) == (is_due and (child_store < 24 or not before.toy_will_win))
+    expect game.after_power_cut().after_stopping() == stopped
+    if stopped is some(ended) {
+      ended.expect_view([0; 12], child_store, 48 - child_store, before.quiet_moves)
+      expect ended.after_power_cut() == ended
+    }
+
+    _ = game.play(random_move(game.board, edit rng))
+  }
+}

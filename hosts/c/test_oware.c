@@ -76,6 +76,36 @@ static oware_Move think_and_reply(oware_Game *game, bool is_hurried) {
   return reply.ok;
 }
 
+static int stops_agreed;
+
+// Asks a copy of the game to stop, and checks the answer against the house rule and the lights.
+static void try_stopping(const oware_Game *game) {
+  oware_View before = oware_Game_view(game);
+  int rows[2] = {0, 0};
+  for (int pit = 0; pit < 12; pit++) rows[pit / 6] += before.pits.data[pit];
+
+  oware_Game asked = *game;
+  oware_U8Array12OrNoStop answer = oware_Game_stop(&asked);
+  oware_View view = oware_Game_view(&asked);
+  EXPECT(view.turn == before.turn && view.quiet_moves == before.quiet_moves);
+
+  int reason = before.ending.is_some ? oware_NoStop_game_over
+    : before.turn == oware_Player_toy ? oware_NoStop_wrong_turn
+    : before.quiet_moves < 20 || rows[0] + rows[1] > 12 ? oware_NoStop_too_early
+    : before.toy_will_win && before.toy_store + rows[1] <= 24 ? oware_NoStop_play_on
+    : -1;
+  if (reason >= 0) {
+    EXPECT(answer.kind == oware_U8Array12OrNoStop_failed && answer.failed == reason);
+    EXPECT(memcmp(view.pits.data, before.pits.data, 12) == 0);
+    return;
+  }
+
+  EXPECT(answer.kind == oware_U8Array12OrNoStop_ok && memcmp(answer.ok.data, before.pits.data, 12) == 0);
+  EXPECT(view.child_store == before.child_store + rows[0] && view.toy_store == before.toy_store + rows[1]);
+  EXPECT(view.ending.is_some && view.ending.value == oware_Ending_agreed);
+  stops_agreed++;
+}
+
 static void play_game(oware_Level level, oware_Player first, uint32_t luck) {
   oware_Game game;
   oware_Game_new(level, first, luck, &game);
@@ -85,6 +115,7 @@ static void play_game(oware_Level level, oware_Player first, uint32_t luck) {
     if (lights.turn == oware_Player_toy) move = think_and_reply(&game, random_below(2));
     else move = random_below(2) ? press_buttons(&game, &lights) : play_hint(&game);
     follow(&lights, move, &game);
+    try_stopping(&game);
   }
 
   EXPECT(lights.child_store + lights.toy_store == 48);
@@ -226,6 +257,20 @@ static void resume_handmade_records(void) {
   EXPECT(!oware_Game_view(&game).toy_will_win);
 }
 
+// Stops a saved game, and checks the record against README.md's table.
+static void stop_and_save(void) {
+  slots[0] = (oware_U8Array30){{0, 1, 2, 0, 7, 0, 0, 0, 0, 5, 1, 0, 1, 3, 0, 1, 0, 0, 0, 1, 20, 16, 20, 255, 255}};
+  seal(&slots[0]);
+  memset(&slots[1], 0xff, sizeof slots[1]);
+  oware_Game game = resume();
+  EXPECT(oware_Game_stop(&game).kind == oware_U8Array12OrNoStop_ok);
+  save_with_cuts(&game);
+
+  oware_U8Array30 expected = {{1, 1, 2, 0, 7, [20] = 30, 18, 20, 3, 255}};
+  seal(&expected);
+  EXPECT(memcmp(&slots[1], &expected, sizeof expected) == 0);
+}
+
 // Sets each byte of the newest record to every value, with a right check, and plays what's accepted.
 static void resume_forged_records(void) {
   oware_Game game = resume();
@@ -259,10 +304,14 @@ int main(void) {
     play_in_used_memory(level);
   }
 
+  EXPECT(stops_agreed > 0);
+
   for (uint32_t luck = 0; luck < 16; luck++) play_with_power_cuts(luck / 4, luck);
   resume_forged_records();  // From a finished game.
   resume_handmade_records();
   resume_forged_records();  // From a game that has just begun.
+  stop_and_save();
+  resume_forged_records();  // From a game that was stopped.
 
   EXPECT(wins_by_hints(oware_Level_medium, 40) >= 38);
   EXPECT(wins_by_hints(oware_Level_hardest, 40) <= 4);
