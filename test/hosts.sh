@@ -51,5 +51,23 @@ echo 1 | $out/toy easy 1 $save > $out/damaged.txt
 grep -q '^The saved game was damaged' $out/damaged.txt
 $out/toy medium 1 $save < /dev/null | grep -q '^Carrying on at the easy level\.$'
 
+# The child stops a game that an older library saved. That's saved too, so the next run starts a new
+# game, where it's too early to stop.
+printf '\0\1\2\0\7\0\0\0\0\5\1\0\1\3\0\1\0\0\0\1\24\20\24\377\377\207\364\337\301\0' > $save
+echo s | $out/toy easy 1 $save > $out/stopped.txt
+test "$(grep ' kept from ' $out/stopped.txt | tr -d '\n')" = \
+  '  1 kept from f  1 kept from b  3 kept from 6  1 kept from 5  1 kept from 3  5 kept from 2'
+grep -q '^you 30    0  0  0  0  0  0$' $out/stopped.txt
+grep -q '^toy 18    0  0  0  0  0  0$' $out/stopped.txt
+tail -n 1 $out/stopped.txt | grep -q '^You both agreed to stop\. You win!$'
+echo s1 | $out/toy easy 1 $save > $out/early.txt
+if grep -q 'damaged\|Carrying on' $out/early.txt; then exit 1; fi
+grep -A 1 "^It's too early to stop" $out/early.txt | grep -q '^You sow 1: 2 3 4 5$'
+
+# A toy that has seen a win says that the game goes on, and it does.
+echo 14553031244053540425414302412301234s5 | tr 0-5 1-6 | $out/toy easy 17770 > $out/play_on.txt
+grep -A 1 '^The toy wants to play this one out\.$' $out/play_on.txt | grep -q '^You sow 6:'
+tail -n 1 $out/play_on.txt | grep -q 'The toy wins\.$'
+
 if $out/toy easy 1 $out/no/such/folder < /dev/null 2> $out/error.txt; then exit 1; fi
 grep -q "^Can't open the save file" $out/error.txt

@@ -2,8 +2,8 @@
 //
 //     toy [beginner|easy|medium|hardest] [LUCK] [SAVE_FILE]
 //
-// The buttons 1 to 6 play the child's pits, from left to right, and h asks for a hint. The save file
-// stands in for the two slots of lasting memory, and holds one after the other.
+// The buttons 1 to 6 play the child's pits, from left to right, h asks for a hint, and s asks to stop.
+// The save file stands in for the two slots of lasting memory, and holds one after the other.
 #include <errno.h>
 #include <stdio.h>
 #include <stdlib.h>
@@ -114,8 +114,28 @@ static void update_lights(void) {
   lights.is_busy = false;
 }
 
+static void ask_to_stop(void) {
+  static const char *const reasons[] = {
+    [oware_NoStop_game_over] = "The game is already over.",
+    [oware_NoStop_wrong_turn] = "Wait for your turn.",
+    [oware_NoStop_too_early] = "It's too early to stop. That takes 20 moves with no capture, and 12 seeds or fewer in the pits.",
+    [oware_NoStop_play_on] = "The toy wants to play this one out.",
+  };
+  oware_U8Array12OrNoStop kept = oware_Game_stop(&game);
+  if (kept.kind != oware_U8Array12OrNoStop_ok) {
+    puts(reasons[kept.failed]);
+    return;
+  }
+
+  save_game();  // As with a move, this comes before it's shown.
+  puts("The toy agrees to stop.");
+  show_taken("kept", kept.ok.data);
+  show_board();
+}
+
 static void press(int button) {
   if (button == 'h') wants_hint = true;
+  if (button == 's') ask_to_stop();
   if (button < '1' || button > '6') return;
 
   oware_MoveOrRefusal played = oware_Game_play(&game, button - '1');
