@@ -231,6 +231,30 @@ export fn Game.hint(self) -> u8 fails NoMove {
 // capture, if the pits have at most 12 seeds. It returns the seeds that go from each pit to the
 // store of the pit's owner. A request that's turned down changes nothing.
 export fn Game.stop(edit self) -> Pits fails NoStop {
+  claim @keeps_settings_of(old self) and @keeps_win_of(old self)
+  claim if succeeds {
+    (old @board).stops_as(@board) and result == old @board.pits
+  } else {
+    self == old self
+  }
+
+  claim if (old @board).is_over() {
+    fails :game_over
+  } else if old @board.turn == :toy {
+    fails :wrong_turn
+  } else if not (old @board).allows_stopping() {
+    fails :too_early
+  } else if old @win_within is not none and old @board.stores[1] + old @board.pits[6..].sum() < 25 {
+    fails :play_on
+  } else {
+    succeeds
+  }
+
+  // A child who has been told that the toy will win can't make that untrue.
+  claim if (old self).view().toy_will_win {
+    @view().toy_will_win and (fails or @view().toy_store > @view().child_store)
+  }
+
   if @board.is_over() { fail :game_over }
   if @board.turn != :child { fail :wrong_turn }
   if not @board.can_stop() { fail :too_early }
@@ -461,6 +485,22 @@ pub fn hints_change_nothing(game: Game, budget: u32, pit: Int) -> Bool {
   _ = alone.play(pit) catch _ { return true }
   _ = helped.play(pit) catch _ { return false }
   helped == alone
+}
+
+// Neither thinking about a hint nor switching off and on changes the answer to a request to stop,
+// or the game that it ends in. This is only here to be proved.
+pub fn nothing_sways_a_stop(game: Game, budget: u32, first: Record, second: Record) -> Bool {
+  claim if last_saved(first, second) == game.snapshot() { result }
+
+  var steady = copy game, other = Game.resume(first, second) catch _ { return false }
+  _ = other.think(budget)
+  kept = steady.stop() catch reason {
+    _ = other.stop() catch other_reason { return other_reason == reason }
+    return false
+  }
+
+  other_kept = other.stop() catch _ { return false }
+  other_kept == kept and other == steady
 }
 
 // What's true of a game that's resumed from slots where `game` was the last to be saved.
