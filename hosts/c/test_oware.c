@@ -166,6 +166,18 @@ static uint32_t wins_by_hints(oware_Level level, uint32_t games) {
   return wins;
 }
 
+// Returns a hash of every move of two games on each level, by a child who only follows hints.
+static uint32_t hash_of_games(void) {
+  uint32_t hash = 0;
+  for (uint32_t luck = 0; luck < 8; luck++) {
+    oware_Game game;
+    oware_Game_new(luck / 2, luck % 2, luck, &game);
+    while (!oware_Game_view(&game).ending.is_some) hash = hash * 31 + play_best(&game, luck / 2).from;
+  }
+
+  return hash;
+}
+
 static oware_U8Array30 slots[2];
 
 // Saves a game, and resumes from each point where the power could cut that write.
@@ -315,6 +327,9 @@ int main(void) {
 
   EXPECT(wins_by_hints(oware_Level_medium, 40) >= 38);
   EXPECT(wins_by_hints(oware_Level_hardest, 40) <= 4);
+
+  // This came from the library before games could be stopped. Only a change to how it plays may alter it.
+  EXPECT(hash_of_games() == 1016632138u);
 
   puts("The C tests passed.");
 }
