@@ -2,18 +2,18 @@
 An oware opponent for a handheld toy's C firmware. It thinks in short slices, so the buttons and
 lights keep working while it picks a move. It keeps the board, traces each seed's path for the
 lights, offers hints, and saves a game in 30 bytes. A game is one 1 KB struct, the code is about
-18 KB, and it needs no heap. It builds for 64-bit processors only.
+19 KB, and it needs no heap. It builds for 64-bit processors only.
 
 ## Build it and play
     stet release oware.stet --lib c --freestanding -o out
     cc -O2 -iquote out hosts/c/toy.c out/oware_rt.c out/liboware.a -o out/toy
     out/toy easy
 
-Type 1 to 6 to play a pit, or h for a hint, and then Enter. hosts/c/toy.c is a small firmware with
-one loop, and out/oware.h describes each call.
+Type 1 to 6 to play a pit, h for a hint or s to ask to stop, and then Enter. hosts/c/toy.c is a small
+firmware with one loop, and out/oware.h describes each call.
 
-`out/toy easy 7 game.sav` also gives the luck and a save file. The toy then saves after every move,
-and on starting carries on an unfinished game at that game's own level.
+`out/toy easy 7 game.sav` also gives the luck and a save file. The toy then saves after every move
+or stop, and on starting carries on an unfinished game at that game's own level.
 
 ## Call it
 ```c
@@ -38,7 +38,8 @@ int main(void) {
   }
 }
 ```
-- The child has pits 0 to 5, and the toy 6 to 11. `oware_Game_view` shows the board and level.
+- The child has pits 0 to 5, and the toy 6 to 11. `oware_Game_view` shows the board, the level, and
+  the count of moves without a capture.
 - A step tries one move or takes one back. It averages under 50 ns on a desktop processor, so time
   some on the toy to choose a budget. The other calls don't search.
 - To hurry the toy, call `reply` as soon as `think` says `has_move`. That takes fewer than 60
@@ -46,6 +47,11 @@ int main(void) {
   which can take as long as a whole move's thinking, or longer.
 - On the child's turn, `think` works on a hint, which `oware_Game_hint` gives. Skip both if no hint
   is wanted.
+- `oware_Game_stop` asks to stop and count, as the house rules allow, and takes no thinking. If the toy
+  agrees, it gives the seeds kept from each pit, and the view's ending is `agreed`. Otherwise nothing
+  changes, and it fails with the first that applies of `game_over`, `wrong_turn`, `too_early` and
+  `play_on`. Show `play_on` as the toy wanting to play on, and not as a win, which a forged record
+  could make untrue.
 
 | Level | How it plays | Steps a move | A simulated child who… | wins |
 |-|-|-|-|-|
@@ -64,7 +70,7 @@ oware_GameOrNoGame resumed = oware_Game_resume(&slots[0], &slots[1]);
 if (resumed.kind == oware_GameOrNoGame_ok) game = resumed.ok;
 else oware_Game_new(oware_Level_easy, oware_Player_child, luck, &game);  // resumed.failed says why.
 
-// After each move, or at any other moment:
+// After each move or stop, or at any other moment:
 oware_WriteOrNone write = oware_Game_save(&game, &slots[0], &slots[1]);
 if (write.is_some) {
   slots[write.value.slot] = write.value.record;
@@ -102,7 +108,7 @@ A record has 30 bytes. Numbers of four bytes have their lowest byte first.
 | 20 | The child's store |
 | 21 | The toy's store |
 | 22 | How many moves in a row have had no capture |
-| 23 | The ending: 0 for 25 seeds captured, 1 for a row that can't be fed, 2 for the 60-move rule and 255 for none |
+| 23 | The ending: 0 for 25 seeds captured, 1 for a row that can't be fed, 2 for the 60-move rule, 3 for an agreed stop and 255 for none |
 | 24 | If the toy has seen a win, the most moves that it can take from this board, counting both players'. Otherwise 255 |
 | 25 to 28 | The check: the CRC-32 of bytes 0 to 24, as zlib and PNG have it (polynomial 0xEDB88320, low bit first, starting from all ones and inverted at the end) |
 | 29 | The record's number again |
@@ -112,10 +118,14 @@ value from the table, and its game keeps these rules:
 - The pits and stores hold 48 seeds, and byte 22 is at most 60.
 - With no ending, the house rules wouldn't have ended the game.
 - With an ending, the pits are empty. For ending 0, a store has 25 or more and byte 22 is 0. For
-  ending 2, byte 22 is 60.
+  ending 2, byte 22 is 60. For ending 3, it's the child's turn, byte 22 is 20 to 59, and neither store
+  has more than 36, which is 24 and the last 12 seeds.
 - A win is at most 1 move away on beginner, 2 on easy and medium, and 32 on hardest. That's one less
   on the child's turn, or in a finished game. If the game is finished the toy has won it, and if not,
   the win is at least 1 move away.
+
+Ending 3 was added without changing the format, so older records still open. A library from before it
+takes a stopped game's record as damaged.
 
 Of two good records, the second slot's is the newer if its number is 1 to 127 ahead of the first's,
 counting on from 255 to 0. Otherwise the first slot's is. A save takes the number after the newest
@@ -129,6 +139,12 @@ after 60 moves in a row with no capture. However it ends, each player keeps the 
 row, and the larger store wins. If a game ends for two of those reasons at once, `view` gives the one
 that comes first here.
 
+The child may also ask to stop on their own turn, once at least 20 moves in a row have had no capture
+and at most 12 seeds are left in the pits. If the toy agrees, the game ends at once, and the turn and
+the count of moves stay as they were. On every level it agrees, even if it's behind, with one
+exception: once it has seen a forced win, or resumed a record that holds one, it only agrees if
+counting the seeds gives it the win.
+
 ## What's proved
 - **The rules.** Each move sows, captures and ends the game just as the rule book in
   src/rule_book.stet says, and gives its reason for the ending. The child's move is accepted exactly
@@ -136,6 +152,10 @@ that comes first here.
   hint is legal. No seed appears or vanishes, and every game ends.
 - **The lights.** Following a move's trace turns the old pits and stores into the new ones, and just
   the seeds that were captured are shown as captured.
+- **Stopping.** A request to stop is accepted exactly when the house rules say. It gives each player
+  exactly the seeds in their own row, reports those seeds, and leaves the turn and the count of moves.
+  One that's turned down changes nothing, and gives the first reason that applies. Thinking about a
+  hint, or saving and resuming, changes neither the answer nor the game that it ends in.
 - **Slices.** `think` never takes more steps than its budget. Any slicing of the same total leaves
   the whole game the same, and so gives the same move. Given enough steps, every search ends with a
   move.
@@ -148,7 +168,7 @@ that comes first here.
   a forced win for someone is in sight, or it has looked 32 moves ahead (8 for a hint).
 - **Wins.** A win that the toy sees is a real forced win, and it misses none within the depth that it
   has finished searching. From then on each move keeps that win and brings it closer, however the toy
-  is hurried.
+  is hurried, and the child can't get out of it by stopping.
 - **Blunders.** Every level takes a win that's one move away. Above beginner, the toy only leaves the
   child a winning move if it has no choice. Within the depth that it has finished searching, it never
   loses sooner than it has to.
@@ -171,9 +191,9 @@ The proofs are about the Stet source, and not the machine code. They hold for a 
 `oware_Game_new` or `oware_Game_resume` made and only these calls have changed.
 
 A release's oware.h lists two of `Game`'s claims, `every method` and `every pub method`, as "not
-proved". They are proved, one method at a time, as `stet prove --list-claims` shows. `play`, `think`
-and `reply` each repeat them, and there the header lists them as proved. The header from `stet build`
-calls every claim "not proved", since a build doesn't try them.
+proved". They are proved, one method at a time, as `stet prove --list-claims` shows. `play`, `think`,
+`reply` and `stop` each repeat them, and there the header lists them as proved. The header from
+`stet build` calls every claim "not proved", since a build doesn't try them.
 
 ## What's only tested
 - That the rule book is oware. Examples and random games, some from odd boards, are compared with a
@@ -186,7 +206,9 @@ calls every claim "not proved", since a build doesn't try them.
   level (1,200 for hardest), and the tests check them roughly, on fewer.
 - That a toy which is resumed just after seeing a new win picks the same winning move.
 - Which slot a save picks, beyond that it never spoils the newest good record.
-- Which reason a refused call gives.
+- Which reason a refused call gives, except for `stop`.
+- That a game in which the child never asks to stop goes move for move as it did before that house
+  rule, by a hash of eight games.
 - The C interface, by whole games in hosts/c/test_oware.c, and that the built library needs no heap.
 - The sample toy and its save file.
 
