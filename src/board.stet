@@ -133,7 +133,10 @@ pub type Board {
   claim @quiet_moves <= quiet_limit
   claim if @ending == :majority { @quiet_moves == 0 }
   claim if @ending == :endless { @quiet_moves == quiet_limit }
-  claim if @ending == :agreed { fits_a_stop(@stores, @turn, @quiet_moves) }
+  // A game is stopped on the child's turn, with at most 12 seeds to add to a store of at most 24.
+  claim if @ending == :agreed {
+    @turn == :child and 20 <= @quiet_moves < 60 and @stores[0] <= 36 and @stores[1] <= 36
+  }
 
 pub fn Board.new(first: Player) -> Board {
   Board { pits: [4; pit_count], stores: [0, 0], turn: first, quiet_moves: 0, ending: none }
