@@ -159,33 +159,35 @@ counting the seeds gives it the win.
 - **Slices.** `think` never takes more steps than its budget. Any slicing of the same total leaves
   the whole game the same, and so gives the same move. Given enough steps, every search ends with a
   move.
-- **Waiting.** A move takes no more steps than the table says, and a hint no more than 20,000. With
-  one legal move, or in a hurry, either takes fewer than 60. None of these limits covers the hardest
-  level once it has seen a forced win, or resumed a record that holds one.
+- **Waiting.** The toy's move takes no more steps than the table of levels says, and a hint no more
+  than 20,000. In fewer than 60 steps there's a move or a hint to use in a hurry, and if only one move
+  is legal, the thinking is done. None of these limits covers the hardest level once it has seen a
+  forced win, or resumed a record that holds one.
 - **Levels.** A game keeps its level and luck, and thinks by that level's plan in src/level.stet. A
   hint has the same plan on every level, and thinking about one has no effect on the toy. The hardest
-  level isn't `done` before 200,000 steps, nor a hint before 20,000, unless there's one legal move,
-  a forced win for someone is in sight, or it has looked 32 moves ahead (8 for a hint).
+  level and hints use all of their steps. They only finish early if there's one legal move, if someone
+  can force a win, or if they've looked 32 moves ahead (8 for a hint).
 - **Wins.** A win that the toy sees is a real forced win, and it misses none within the depth that it
   has finished searching. From then on each move keeps that win and brings it closer, however the toy
   is hurried, and the child can't get out of it by stopping.
 - **Blunders.** Every level takes a win that's one move away. Above beginner, the toy only leaves the
   child a winning move if it has no choice. Within the depth that it has finished searching, it never
-  loses sooner than it has to.
-- **Records.** A record is laid out as the table says, and reads back as the game that was saved. One
-  with a wrong format or check isn't good, and nor is a good one with any one byte changed.
+  loses sooner than it has to. All of that is about games that are played out. The toy doesn't foresee
+  a request to stop, so on any level it can needlessly leave the child a win by stopping.
+- **Records.** A record is laid out as the table of bytes says, and reads back as the game that was
+  saved. A wrong format, a wrong check or any one changed byte is caught.
 - **Power cuts.** `save` has something to write exactly when the newest good record isn't this game.
-  Once that's written, `resume` gives this game. If only its first bytes are written, `resume` gives
-  the game that it gave before, or none if it gave none. That holds whatever the slots held.
+  Once that's written, `resume` gives this game. If only its first bytes are written, and the rest of
+  the slot stays as it was, `resume` gives the game that it gave before, or none if it gave none. That
+  holds whatever the slots held, but doesn't cover memory that's erased before it's written.
 - **Resuming.** A resumed game has the same level, luck, board and view, except that `toy_will_win`
-  may differ, and a finished one is the same in every way. A win that the toy had seen is still a
-  forced win that each move keeps and brings closer, and the toy announces it on its next move.
-  Unless the toy had just seen a new win, or was following a forged one, the thinking starts again
-  by the same plan as before.
+  may differ. A finished one is the same in every way. If the toy had seen a win before the save, it
+  keeps that win as under Wins, and announces it on its next move. Its thinking starts again by the
+  same plan as before, unless it had just seen a new win or was following a forged one.
 - **Forged records.** Whatever the slots hold, a resumed game has 48 seeds and a legal move unless
   it's over, and the rest of this list holds for it. The toy only announces a win that it can force.
-- No call panics. `oware_Game_new` does trap if its level or player isn't one of the constants. That
-  check is made at run time.
+- **Crashes.** No call panics, given the stack that oware.h asks for. But `oware_Game_new` checks its
+  level and player at run time, and traps if either isn't one of the constants.
 
 The proofs are about the Stet source, and not the machine code. They hold for a game that
 `oware_Game_new` or `oware_Game_resume` made and only these calls have changed.
@@ -200,10 +202,13 @@ proved". They are proved, one method at a time, as `stet prove --list-claims` sh
   separate plain model of the rules.
 - That where no win or loss is in sight, the search picks a move that plain minimax ranks first, and
   that a pass which is cut short only improves on the last one.
-- That beginner and easy take their captures, and that easy guards against large ones.
+- That beginner and easy take their captures, and that easy guards against large ones. REVIEWS.md has
+  two rare cases where easy doesn't.
 - How strong the levels and hints are, and how far ahead the hardest level gets with its steps. They
   were tuned against simulated children, not real ones. The table's rates are from 20,000 games a
-  level (1,200 for hardest), and the tests check them roughly, on fewer.
+  level (1,200 for hardest), and the tests check them roughly, on fewer. They're for a child who never
+  asks to stop, and who moves first in half of the games. One who always moves first, as in the sample
+  toy, wins about 49% on beginner and 35% on easy.
 - That a toy which is resumed just after seeing a new win picks the same winning move.
 - Which slot a save picks, beyond that it never spoils the newest good record.
 - Which reason a refused call gives, except for `stop`.
