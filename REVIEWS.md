@@ -59,3 +59,46 @@ All of it ran on the release build, from C, against a separate model of the rule
    before the stop.
 5. **The sample toy overwrites a file that isn't a save.** Given a text file, it says that the saved game
    was damaged, and the first move and reply replace the first 60 bytes.
+
+## 2027-01-06, again, at df5eefd
+No new bug. The code hasn't changed since the review above, so its two bugs and five questions stand.
+
+### What was tried
+This looked where that review didn't, also on the release build, from C, against a separate model.
+- Hints and hurrying, in 400 games on hardest. 2,253 hints and 1,063 hurried searches agreed with a
+  plain search. A child who followed hints won all 29 games in which a hint saw a win. The toy held out
+  longest on all 94 lost boards, and picked the same move when resumed just after each of 362 new wins.
+- 1.5 million games each on beginner and easy, and 200,000 on medium, with either player first. Beginner
+  missed no capture that NOTES.md asks for, and the win rates were within a point of README.md's table.
+  On 10 million odd boards, many with large heaps, neither beginner nor easy broke a rule for captures,
+  leaving aside boards where the game could end or every move allows a large capture.
+- The child's other replies to a seen win, in drawn endgames. In 54,668 moves no win slipped, and none
+  took more than 172,585 steps.
+- Memory that's erased before it's written, which the proof leaves out. With one slot erased to 0x00 or
+  0xFF, none of 1.2 million cuts in the erase or the write lost more than that save.
+- The reasons for refusing a move, a reply or a hint, with pits as far as the limits of 64 bits.
+- README.md's first example and the sample toy, with six sets of compiler flags, including sanitizers.
+  Also the example as C++, and the toy under valgrind, with odd arguments and with its output closed.
+
+### For the owner to decide
+1. **One learned game beats the hardest level three times in four, even as the luck changes.** Luck only
+   breaks near ties there, so the toy keeps walking into the same loss.
+   `echo 36326132631123321126435361434625231246 | out/toy hardest 225` wins 29 to 19, and the same
+   buttons win with 150 of the lucks from 1 to 200. They came from just following hints in one game.
+2. **A hint never says to stop, even when stopping wins at once.** Run `out/toy hardest 29`, and press
+   411245133152542516513421246135646124132511621532543451. Now s wins 25 to 23, but h says "Try 2", and
+   following the hints loses 21 to 27. A child who followed hints could have won by stopping in 39 of
+   400 games, and went on to lose or draw 19 of those.
+3. **The hardest level can play a move that it has just seen lose** (NOTES.md names this). Run
+   `out/toy hardest 866`, and press 2111631353141532523332314325453. Ahead 19 to 9, the toy plays c,
+   which lets the child force a win in 16 moves, and following hints wins 25 to 23. After e, forcing
+   a win takes 22 moves, and following hints loses 20 to 28. About 55,000 more steps would have changed
+   its mind. It passed over a move that holds out longer like this in 3 of 400 games.
+4. **One worn-out slot stops all saving, without a word,** in firmware that reads the slots back before
+   each save. `save` then picks the bad slot every time. With byte 10 of the second slot stuck at 0xFF,
+   the first 42 moves of the ticket's case 1 were each saved, and `resume` gave the board after the
+   first. README.md doesn't tell the firmware to check its writes.
+5. **Two sample toys on one save file can undo a result.** Start both on the ticket's case 6. Press 2 in
+   one, and then s in the other, which shows a win. The next run carries on the unfinished game.
+6. **The sample toy takes every character as a button.** Typing "save" on case 6 ends the game by
+   stopping, and the Delete key's code (Esc [ 3 ~) presses 3.
