@@ -1,11 +1,7 @@
 # Notes
 
 ## Open questions
-- **May the child stop a game that the toy has seen it will win?** The ticket on stopping doesn't say,
-  but counting the seeds there could turn that win into a draw or a loss, against rules 4, 9 and 10.
-  So the toy turns down just those requests, with a fourth reason, `play_on`. It still agrees if the
-  count gives it the win. This is the same on every level, since easy and medium can announce a win
-  too. The owner may want to relax those rules instead.
+None.
 
 ## Rules that must always hold
 1. **The buttons never freeze.** A slice of thinking never takes more steps than it was given, and
