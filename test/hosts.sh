@@ -71,3 +71,24 @@ tail -n 1 $out/play_on.txt | grep -q 'The toy wins\.$'
 
 if $out/toy easy 1 $out/no/such/folder < /dev/null 2> $out/error.txt; then exit 1; fi
 grep -q "^Can't open the save file" $out/error.txt
+
+# The toy stops with an error before it shows a board, and leaves the file as it was.
+expect_not_a_save() {
+  cp $save $out/before.bin
+  status=0
+  echo 1 | $out/toy easy 7 $save > $out/shown.txt 2> $out/error.txt || status=$?
+  cmp $save $out/before.bin
+  test $status = 1
+  test ! -s $out/shown.txt
+  grep -q "isn't a save file" $out/error.txt
+}
+
+# A file of more than 60 bytes isn't a save, but one of 60 could be a damaged one.
+seq 100 > $save
+expect_not_a_save
+head -c 61 /dev/zero | tr '\0' x > $save
+expect_not_a_save
+head -c 60 /dev/zero | tr '\0' x > $save
+echo 1 | $out/toy easy 7 $save > $out/damaged.txt
+grep -q '^The saved game was damaged' $out/damaged.txt
+$out/toy medium 1 $save < /dev/null | grep -q '^Carrying on at the easy level\.$'
