@@ -92,3 +92,32 @@ head -c 60 /dev/zero | tr '\0' x > $save
 echo 1 | $out/toy easy 7 $save > $out/damaged.txt
 grep -q '^The saved game was damaged' $out/damaged.txt
 $out/toy medium 1 $save < /dev/null | grep -q '^Carrying on at the easy level\.$'
+
+# That holds whatever the bytes are, even if they start with erased memory or a good save.
+cat $out/opening.bin $out/toy > $out/long.bin
+for source in /dev/zero $out/long.bin $out/toy; do
+  for size in 61 62 90 120 256 4096 4097; do
+    head -c $size $source > $save
+    expect_not_a_save
+  done
+done
+
+# It also holds for a file that grows once the toy has shown its first board.
+rm -f $out/lights
+mkfifo $out/lights
+: > $save
+status=0
+{ read -r line; seq 100 > $save; echo 1; exec cat > /dev/null; } < $out/lights \
+  | $out/toy easy 7 $save > $out/lights 2> $out/error.txt || status=$?
+seq 100 | cmp - $save
+test $status = 1
+grep -q "isn't a save file" $out/error.txt
+
+# Any shorter file is saved to, and never gets too long for the next run.
+for source in /dev/zero $out/long.bin $out/toy; do
+  for size in $(seq 0 60); do
+    head -c $size $source > $save
+    echo 1 | $out/toy hardest 7 $save > /dev/null
+    $out/toy easy 1 $save < /dev/null | grep -q '^Carrying on at the hardest level\.$'
+  done
+done
