@@ -23,6 +23,7 @@ None.
 11. **Stopping is fair.** It gives each player exactly the seeds in their own row.
 12. **Stopping is the child's choice.** A game in which the child never asks to stop goes move for
     move as it would without that house rule.
+13. **The sample toy never writes to a file of more than 60 bytes.**
 
 ## Other rules
 - The same level, luck, moves and thinking always give the same game.
@@ -43,3 +44,4 @@ None.
 - A damaged slot beside a good one isn't reported. Resuming just gives the good one's game.
 - The sample toy doesn't save a new game until its first move. It takes a save file that's missing or
   short as erased from there on, and stops with an error if it can't read or write the file.
+  If the file grows past 60 bytes during a game, it stops with the error at its next save.

@@ -13,7 +13,9 @@ Type 1 to 6 to play a pit, h for a hint or s to ask to stop, and then Enter. hos
 firmware with one loop, and out/oware.h describes each call.
 
 `out/toy easy 7 game.sav` also gives the luck and a save file. The toy then saves after every move
-or stop, and on starting carries on an unfinished game at that game's own level.
+or stop, and on starting carries on an unfinished game at that game's own level. A save file has at
+most 60 bytes. Given a longer one, the toy stops with an error that says it isn't a save file, and
+writes nothing. Any shorter file is taken as a save, perhaps a damaged one, and is written over.
 
 ## Call it
 ```c

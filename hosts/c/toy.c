@@ -56,14 +56,32 @@ static void fail(const char *what) {
   exit(1);
 }
 
+// Returns how many of those bytes the file has.
+static size_t read_at(long offset, void *bytes, size_t size) {
+  if (fseek(save_file, offset, SEEK_SET) != 0) fail("Can't read the save file");
+  size_t count = fread(bytes, 1, size, save_file);
+  if (ferror(save_file)) fail("Can't read the save file");
+  return count;
+}
+
+// A damaged save can look like anything, so only its size shows that a file is something else.
+static void refuse_long_file(void) {
+  uint8_t extra;
+  if (read_at(sizeof slots, &extra, 1) == 0) return;
+  fprintf(stderr, "That isn't a save file, since it has more than %zu bytes.\n", sizeof slots);
+  exit(1);
+}
+
 // Reads the slots, and carries on with their game if it's unfinished.
 static void resume_game(const char *path) {
   save_file = fopen(path, "r+b");
   if (!save_file && errno == ENOENT) save_file = fopen(path, "w+b");
   if (!save_file) fail("Can't open the save file");
+  setbuf(save_file, NULL);  // Each read has to come from the file, and not from a buffer.
+  refuse_long_file();
 
   memset(slots, 0xff, sizeof slots);  // What the file doesn't have yet is like erased memory.
-  if (fread(slots, 1, sizeof slots, save_file) < sizeof slots && ferror(save_file)) fail("Can't read the save file");
+  read_at(0, slots, sizeof slots);
 
   oware_GameOrNoGame resumed = oware_Game_resume(&slots[0], &slots[1]);
   if (resumed.kind != oware_GameOrNoGame_ok) {
@@ -80,6 +98,7 @@ static void save_game(void) {
   oware_WriteOrNone write = oware_Game_save(&game, &slots[0], &slots[1]);
   if (!write.is_some) return;
 
+  refuse_long_file();  // It may have grown since it was opened.
   slots[write.value.slot] = write.value.record;
   if (fseek(save_file, write.value.slot * oware_record_size, SEEK_SET) != 0
       || fwrite(write.value.record.data, oware_record_size, 1, save_file) != 1
