@@ -121,3 +121,11 @@ for source in /dev/zero $out/long.bin $out/toy; do
     $out/toy easy 1 $save < /dev/null | grep -q '^Carrying on at the hardest level\.$'
   done
 done
+
+# The hint is to stop when that wins, and it leaves the stopping to the child.
+echo 300134022041431405402310135024535013021400510421432340hs | tr 0-5 1-6 \
+  | $out/toy hardest 29 > $out/hint.txt
+test "$(grep '^Try ' $out/hint.txt)" = 'Try s.'
+grep -A 1 '^Try s\.$' $out/hint.txt | grep -q '^The toy agrees to stop\.$'
+grep -q '^you 25    0  0  0  0  0  0$' $out/hint.txt
+tail -n 1 $out/hint.txt | grep -q '^You both agreed to stop\. You win!$'
