@@ -87,6 +87,9 @@ pub data Thought {
 
 pub type NoMove = game_over | wrong_turn | still_thinking
 
+// What a hint tells the child to do: play a pit, or ask to stop.
+pub type Advice = pit(u8) | stop
+
 // Why a request to stop is turned down, in the order that they're checked. `play_on` means that the
 // toy wants to play the game out. Don't show it as a win for the toy: only `toy_will_win` says
 // that.
@@ -217,8 +220,22 @@ export fn Game.reply(edit self) -> Move fails NoMove {
   @advance(search.best(), search.win_within(), is_win_recalled: false)
 }
 
-// Suggests a pit for the child, once `think` has a move on the child's turn. Thinking about a hint
-// has no effect on how the toy plays.
+// Gives the child a hint. It's to stop if the toy would agree and the child would win, which takes
+// no thinking. Otherwise it's the pit that `hint` gives.
+export fn Game.advice(self) -> Advice fails NoMove {
+  claim (succeeds and result == :stop)
+    == (@board.allows_stopping()
+      and @win_within is none
+      and @board.stores[0] + @board.pits[..6].sum() >= 25)
+  claim if succeeds and result is :pit(pit) { @has_move_for(:child) and pit == @hint() }
+  claim if @has_move_for(:child) { succeeds }
+
+  :pit(@hint())
+}
+
+// Suggests a pit for the child, once `think` has a move on the child's turn. It does so even if
+// stopping would win, so firmware that can show a hint to stop should call `advice`. Thinking about
+// a hint has no effect on how the toy plays.
 export fn Game.hint(self) -> u8 fails NoMove {
   claim succeeds == @has_move_for(:child)
   claim if succeeds { @board.allows(result) }
@@ -485,6 +502,17 @@ pub fn hints_change_nothing(game: Game, budget: u32, pit: Int) -> Bool {
   _ = alone.play(pit) catch _ { return true }
   _ = helped.play(pit) catch _ { return false }
   helped == alone
+}
+
+// A hint says to stop exactly when asking to stop wins the game for the child. This is only here to
+// be proved.
+pub fn advice_finds_winning_stops(game: Game) -> Bool {
+  claim result
+
+  says_stop = (game.advice() == :stop) catch _ { false }
+  var asked = copy game
+  _ = asked.stop() catch _ { return not says_stop }
+  says_stop == (asked.view().child_store > asked.view().toy_store)
 }
 
 // Neither thinking about a hint nor switching off and on changes the answer to a request to stop,

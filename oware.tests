@@ -550,3 +550,31 @@ test "on odd boards, a stop is fair and no power cut changes it" (level: Level, 
     _ = game.play(random_move(game.board, edit rng))
   }
 }
+
+test "a hint says to stop just when that wins, however it's hurried or resumed" {
+  var rng = random.new(1), stops = 0, refused_wins = 0
+  level = each(Level.all)
+  for luck in 0..600 {
+    var game = Game.at(odd_board(edit rng, :toy), level, u32(luck))
+    while not game.board.is_over() {
+      if rng.chance(0.2) { game = game.after_power_cut() }
+      while game.think(u32(rng.below(100))).progress == :no_move {}
+      if game.board.turn == :toy {
+        _ = game.reply()
+        continue
+      }
+
+      if game.after_stopping() is some(ended) and ended.view().child_store > 24 {
+        expect game.advice() == :stop
+        stops += 1
+      } else {
+        expect game.advice() == :pit(game.hint())
+        if game.board.can_stop() and game.board.stopped().is_won_by(:child) { refused_wins += 1 }
+      }
+
+      _ = game.play(random_move(game.board, edit rng))
+    }
+  }
+
+  expect stops >= 100 and (refused_wins > 0 or level != :hardest)
+}
