@@ -24,6 +24,8 @@ None.
 12. **Stopping is the child's choice.** A game in which the child never asks to stop goes move for
     move as it would without that house rule.
 13. **The sample toy never writes to a file of more than 60 bytes.**
+14. **A hint says to stop exactly when stopping wins the game for the child.** Firmware that only
+    knows of pits still gets a pit.
 
 ## Other rules
 - The same level, luck, moves and thinking always give the same game.

@@ -47,8 +47,10 @@ int main(void) {
 - To hurry the toy, call `reply` as soon as `think` says `has_move`. That takes fewer than 60
   steps. But once the toy has seen a forced win, it has no move until it has found that win again,
   which can take as long as a whole move's thinking, or longer.
-- On the child's turn, `think` works on a hint, which `oware_Game_hint` gives. Skip both if no hint
-  is wanted.
+- On the child's turn, `think` works on a hint, which `oware_Game_advice` gives. Skip both if no hint
+  is wanted. Its `kind` is `oware_Advice_stop` if the toy would agree to stop and the child would win,
+  which takes no thinking. Otherwise it's `oware_Advice_pit`, with the pit in `pit`. Firmware that only
+  knows of pits can call `oware_Game_hint`, which gives a pit even when stopping would win.
 - `oware_Game_stop` asks to stop and count, as the house rules allow, and takes no thinking. If the toy
   agrees, it gives the seeds kept from each pit, and the view's ending is `agreed`. Otherwise nothing
   changes, and it fails with the first that applies of `game_over`, `wrong_turn`, `too_early` and
@@ -60,7 +62,7 @@ int main(void) {
 | beginner | Takes its captures, leaves some for the child, and doesn't defend | Under 10 | spots half of the captures | 56% |
 | easy | The same, but guards against large captures and a loss | Under 60 | spots every capture | 41% |
 | medium | Looks at the child's reply, and gives nothing away on purpose | Under 60 | also looks at the toy's reply | 20% |
-| hardest | Looks about 12 moves ahead, counting both players' | 200,000 | only follows hints | 6% |
+| hardest | Looks about 12 moves ahead, counting both players' | 200,000 | only plays `hint`'s pits | 6% |
 
 ## Save and resume
 The firmware has two slots of lasting memory, and reads and writes them itself.
@@ -158,6 +160,9 @@ counting the seeds gives it the win.
   exactly the seeds in their own row, reports those seeds, and leaves the turn and the count of moves.
   One that's turned down changes nothing, and gives the first reason that applies. Thinking about a
   hint, or saving and resuming, changes neither the answer nor the game that it ends in.
+- **Hints.** `advice` says to stop exactly when asking to stop would win the game for the child, on
+  every level and however little thinking has been done. Any pit that it gives is `hint`'s, and it has
+  an answer whenever `hint` does.
 - **Slices.** `think` never takes more steps than its budget. Any slicing of the same total leaves
   the whole game the same, and so gives the same move. Given enough steps, every search ends with a
   move.

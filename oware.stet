@@ -230,7 +230,7 @@ export fn Game.advice(self) -> Advice fails NoMove {
   claim if succeeds and result is :pit(pit) { @has_move_for(:child) and pit == @hint() }
   claim if @has_move_for(:child) { succeeds }
 
-  :pit(@hint())
+  if @can_win_by_stopping() { :stop } else { :pit(@hint()) }
 }
 
 // Suggests a pit for the child, once `think` has a move on the child's turn. It does so even if
@@ -272,15 +272,7 @@ export fn Game.stop(edit self) -> Pits fails NoStop {
     @view().toy_will_win and (fails or @view().toy_store > @view().child_store)
   }
 
-  if @board.is_over() { fail :game_over }
-  if @board.turn != :child { fail :wrong_turn }
-  if not @board.can_stop() { fail :too_early }
-
-  // The toy is a good sport, but never gives up a win that it has seen. That goes for a recalled
-  // one too, or switching off and on would get the child out of it.
-  board = @board.stopped()
-  if @win_within is not none and not board.is_won_by(:toy) { fail :play_on }
-
+  board = @agreed_board()
   kept = @board.pits
   @board = board
   @search = none
@@ -452,6 +444,24 @@ fn Game.ready_search(self, player: Player) -> read Search fails NoMove {
   if @board.is_over() { fail :game_over }
   if @board.turn != player { fail :wrong_turn }
   if @search is some(search) and search.has_move() { search } else { fail :still_thinking }
+}
+
+// Returns the board that stopping would leave, if the toy would agree.
+fn Game.agreed_board(self) -> Board fails NoStop {
+  if @board.is_over() { fail :game_over }
+  if @board.turn != :child { fail :wrong_turn }
+  if not @board.can_stop() { fail :too_early }
+
+  // The toy is a good sport, but never gives up a win that it has seen. That goes for a recalled
+  // one too, or switching off and on would get the child out of it.
+  board = @board.stopped()
+  if @win_within is not none and not board.is_won_by(:toy) { fail :play_on }
+  board
+}
+
+fn Game.can_win_by_stopping(self) -> Bool {
+  board = @agreed_board() catch _ { return false }
+  board.is_won_by(:child)
 }
 
 fn Game.advance(edit self, column: Column, win_within: Depth?, is_win_recalled: Bool) -> Move {

@@ -551,6 +551,48 @@ test "on odd boards, a stop is fair and no power cut changes it" (level: Level, 
   }
 }
 
+test "the hint is to stop in a won game, and older firmware still gets a pit" {
+  start = childs_turn_after(:hardest, 29, "300134022041431405402310135024535013021400510421432340")
+  start.expect_view([0, 2, 0, 0, 0, 4, 0, 0, 1, 0, 0, 0], 19, 22, quiet_moves: 28)
+  var game = each(copy start, start.after_power_cut())
+  expect game.advice() == :stop
+  expect game.hint() fails :still_thinking
+  while game.think(1).progress == :no_move {}
+  expect game.advice() == :stop
+  game.think_it_through()
+  expect game.advice() == :stop and game.hint() == 1
+
+  _ = game.stop()
+  game.expect_view([0; 12], 25, 23, quiet_moves: 28)
+  expect game.advice() fails :game_over
+}
+
+test "the hint is a pit if stopping would draw, or if the toy would play on" {
+  (level, luck, pits, pit) = each(
+    (Level.hardest, 560, "252150212500125312422051453423451203", 4),
+    (:easy, 914, "511204203541520345123450234501203405123450101234015234", 5),
+  )
+  start = childs_turn_after(level, u32(luck), pits)
+  var game = each(copy start, start.after_power_cut())
+  expect game.advice() fails :still_thinking
+  game.think_it_through()
+  expect game.advice() == :pit(u8(pit))
+}
+
+test "the hint is a pit until it's late enough to stop" {
+  var game = childs_turn_after(:easy, 7, "315452201534531452543")
+  game.think_it_through()
+  expect game.advice() == :pit(4)
+
+  _ = game.play(4)
+  expect game.advice() fails :wrong_turn
+
+  _ = game.answer()
+  expect game.advice() == :stop
+  _ = game.stop()
+  game.expect_view([0; 12], 26, 22, quiet_moves: 21)
+}
+
 test "a hint says to stop just when that wins, however it's hurried or resumed" {
   var rng = random.new(1), stops = 0, refused_wins = 0
   level = each(Level.all)

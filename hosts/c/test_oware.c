@@ -47,6 +47,8 @@ static oware_Move play_hint(oware_Game *game) {
   while (oware_Game_think(game, 10).progress == oware_Progress_no_move) {}
   oware_U8OrNoMove hint = oware_Game_hint(game);
   EXPECT(hint.kind == oware_U8OrNoMove_ok);
+  oware_AdviceOrNoMove advice = oware_Game_advice(game);
+  EXPECT(advice.kind == oware_AdviceOrNoMove_ok && (advice.ok.kind == oware_Advice_stop || advice.ok.pit == hint.ok));
   oware_MoveOrRefusal played = oware_Game_play(game, hint.ok);
   EXPECT(played.kind == oware_MoveOrRefusal_ok);
   return played.ok;
@@ -78,7 +80,7 @@ static oware_Move think_and_reply(oware_Game *game, bool is_hurried) {
 
 static int stops_agreed;
 
-// Asks a copy of the game to stop, and checks the answer against the house rule and the lights.
+// Asks a copy of the game to stop, and checks the answer against the hint, the house rule and the lights.
 static void try_stopping(const oware_Game *game) {
   oware_View before = oware_Game_view(game);
   int rows[2] = {0, 0};
@@ -88,6 +90,10 @@ static void try_stopping(const oware_Game *game) {
   oware_U8Array12OrNoStop answer = oware_Game_stop(&asked);
   oware_View view = oware_Game_view(&asked);
   EXPECT(view.turn == before.turn && view.quiet_moves == before.quiet_moves);
+
+  oware_AdviceOrNoMove advice = oware_Game_advice(game);
+  EXPECT((advice.kind == oware_AdviceOrNoMove_ok && advice.ok.kind == oware_Advice_stop)
+    == (answer.kind == oware_U8Array12OrNoStop_ok && view.child_store > view.toy_store));
 
   int reason = before.ending.is_some ? oware_NoStop_game_over
     : before.turn == oware_Player_toy ? oware_NoStop_wrong_turn

@@ -152,6 +152,11 @@ static void ask_to_stop(void) {
   show_board();
 }
 
+static void show_hint(void) {
+  oware_Advice advice = oware_Game_advice(&game).ok;
+  printf("Try %c.\n", advice.kind == oware_Advice_stop ? 's' : label(advice.pit));
+}
+
 static void press(int button) {
   if (button == 'h') wants_hint = true;
   if (button == 's') ask_to_stop();
@@ -197,7 +202,7 @@ int main(int argc, char **argv) {
     } else if (is_toys_turn) {
       if (is_done) save_and_show(oware_Game_reply(&game).ok);
     } else if (wants_hint) {
-      if (is_done) printf("Try %c.\n", label(oware_Game_hint(&game).ok));
+      if (is_done) show_hint();
       wants_hint = !is_done;
     } else {
       // A real toy would poll its buttons here, and not wait for one.
