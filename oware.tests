@@ -217,7 +217,7 @@ fn Game.after_power_cut(self) -> Game {
 }
 
 // Plays the child's pits, which have one digit each, and lets the toy reply to all but the last.
-fn game_after(level: Level, luck: u32, pits: Str) -> Game {
+pub fn game_after(level: Level, luck: u32, pits: Str) -> Game {
   var game = Game.new(level, :child, luck)
   for digit in pits.bytes {
     if game.board.turn == :toy { _ = game.answer() }

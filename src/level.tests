@@ -1,6 +1,7 @@
 import random
-import /oware { Game }
+import /oware { Game, game_after }
 import ./board { Board, Column, Player, heaped_board, legal_moves, odd_board, random_move, set_up }
+import ./record { Record, record_size }
 import ./search { Search, board_near_end }
 import ./trace { Move }
 
@@ -211,4 +212,20 @@ test "the easy level never walks past a capture, except to guard or to settle th
     expect_easy_captures(odd_board(edit rng, :toy), u32(seed))
     for _ in 0..10 { expect_easy_captures(heaped_board(edit rng), u32(seed)) }
   }
+}
+
+test "when every move allows a large capture, the easy level doesn't walk past its own" {
+  (luck, pits) = each((41798, "01522332105"), (11747, "35103032313"))
+  var game = game_after(:easy, u32(luck), pits)
+  expect Player.toy.pit(toy_move(edit game)) == 11
+}
+
+test "when every move allows a large capture, the easy level doesn't take 2 to give 4 more" {
+  record: Record = [
+    0x00, 0x01, 0x01, 0x01, 0x07, 0x00, 0x00, 0x00, 0x01, 0x04, 0x04, 0x04, 0x05, 0x06, 0x02, 0x02,
+    0x01, 0x01, 0x02, 0x02, 0x07, 0x07, 0x01, 0xff, 0xff, 0xc9, 0x49, 0x0f, 0x72, 0x00,
+  ]
+  var game = Game.resume(record, [0xff; record_size])
+  expect game.view().pits == [1, 4, 4, 4, 5, 6, 2, 2, 1, 1, 2, 2]
+  expect Player.toy.pit(toy_move(edit game)) == 9
 }
