@@ -1,6 +1,8 @@
 import random
 import /oware { Game, game_after }
-import ./board { Board, Column, Player, heaped_board, legal_moves, odd_board, random_move, set_up }
+import ./board {
+  Board, Column, Pits, Player, heaped_board, legal_moves, odd_board, random_move, set_up,
+}
 import ./record { Record, record_size }
 import ./search { Search, board_near_end }
 import ./trace { Move }
@@ -228,4 +230,51 @@ test "when every move allows a large capture, the easy level doesn't take 2 to g
   var game = Game.resume(record, [0xff; record_size])
   expect game.view().pits == [1, 4, 4, 4, 5, 6, 2, 2, 1, 1, 2, 2]
   expect Player.toy.pit(toy_move(edit game)) == 9
+}
+
+fn is_losing(board: Board, column: Column) -> Bool {
+  next = board.after(column)
+  next.is_won_by(next.turn)
+    or legal_moves(next).any(reply => next.after(reply).is_won_by(next.turn))
+}
+
+fn cost(board: Board, column: Column) -> Int {
+  best_haul(board.after(column)) - haul(board, column)
+}
+
+// Sets up the toy's turn with a row that's mostly open to capture. Either row may have a heap.
+fn exposed_board(edit rng: random.Rng) -> Board {
+  loop {
+    var pits: Pits = [0; 12]
+    for column in 0..6 {
+      pits[column] = u8(if rng.chance(0.5) { 8 + rng.below(4) - column } else { rng.below(3) })
+      pits[column + 6] = u8(rng.below(3))
+    }
+
+    for _ in 0..rng.below(3) { pits[rng.below(12)] += 11 }
+    child_store = rng.below(25)
+    toy_store = 48 - child_store - pits.sum(seeds => Int(seeds))
+    if 0 <= toy_store <= 24
+        and Board.of(pits, [u8(child_store), u8(toy_store)], :toy, 0, none) is some(board) {
+      return board
+    }
+  }
+}
+
+test "when every move allows a large capture or loses, the easy level's costs least" {
+  var rng = random.new(1), choices = 0
+  for luck in 0..20_000 {
+    board = exposed_board(edit rng)
+    if not legal_moves(board).all(column => is_careless(board, column)) { continue }
+    costs = legal_moves(board)
+      .filter(column => not is_losing(board, column))
+      .map(column => cost(board, column))
+    if costs.is_empty() { continue }
+
+    chosen = choose(board, :easy, u32(luck))
+    expect not is_losing(board, chosen) and cost(board, chosen) == costs.min()
+    if costs.min() != costs.max() { choices += 1 }
+  }
+
+  expect choices >= 500
 }
