@@ -26,6 +26,8 @@ None.
 13. **The sample toy never writes to a file of more than 60 bytes.**
 14. **A hint says to stop exactly when stopping wins the game for the child.** Firmware that only
     knows of pits still gets a pit.
+15. **Short of a win, easy only allows a large capture if every move allows one or loses, and then it
+    gives up as little as it can without losing.** README.md says what's large, and what a move costs.
 
 ## Other rules
 - The same level, luck, moves and thinking always give the same game.
@@ -35,9 +37,8 @@ None.
 - With only one legal move, the toy hardly thinks, unless it's following a forced win.
 - When it sees that every move loses, the toy picks the one that holds out longest. It never resigns.
 - The hardest level doesn't think on past its 200,000 steps when its move has just turned out to lose.
-- The easy level only allows a large capture if every move allows one or loses. That's one of more
-  than 5 seeds, and more than the toy's own move just took. Apart from that guard, it takes a capture
-  whenever it has one, as the beginner does, unless the game could end there.
+- Apart from its guard against large captures, easy takes a capture whenever it has one, as the
+  beginner does, unless the game could end there.
 - The level is fixed for the whole game.
 - A win from a record turns down a request to stop just as any seen win does. It could be forged, so
   `play_on` doesn't mean that the toy will win, and the firmware mustn't show it as that.

@@ -263,7 +263,7 @@ fn exposed_board(edit rng: random.Rng) -> Board {
 
 test "when every move allows a large capture or loses, the easy level's costs least" {
   var rng = random.new(1), choices = 0
-  for luck in 0..20_000 {
+  for luck in 0..30_000 {
     board = exposed_board(edit rng)
     if not legal_moves(board).all(column => is_careless(board, column)) { continue }
     costs = legal_moves(board)

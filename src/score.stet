@@ -12,7 +12,7 @@ pub type Score = i16 where -win <= it <= win
 // The score of a lead of one captured seed.
 pub const seed_worth = 16
 
-// This outweighs anything that a move and its reply can gain, short of ending the game.
+// This has room for any whim, greed and kindness together.
 const greatest_lean = 1000
 
 // An amount that's added to a score, to favor one move over another.
@@ -20,6 +20,10 @@ pub type Lean = i16 where -greatest_lean <= it <= greatest_lean
 
 // A capture of this many seeds or fewer is one that a wary player doesn't mind giving away.
 const small_capture = 5
+
+// A wary player scores a line that gives a large capture away as this, less what it costs in seeds.
+// That's worse than anything else but a loss.
+pub const careless = -9000
 
 // A lean doesn't count once the game is over, so it never hides a win or a loss.
 pub fn score(board: Board, lean: Lean) -> Score {
@@ -61,15 +65,23 @@ pub fn Taste.lean(self, board: Board) -> Lean {
   i16(lean)
 }
 
-// Returns how much this player, who is to move at `start`, likes the line of play that leads to
-// `end`. `lean` is how much they liked its first move.
-pub fn Taste.line_lean(self, lean: Lean, start: Board, end: Board) -> Lean {
-  claim if not @is_wary { result == lean }
+// Scores a line of play for the player who is to move at its `end`. This taste is that of the one
+// who was to move at `start`, and `lean` is how much they liked its first move.
+pub fn Taste.line_score(self, lean: Lean, start: Board, end: Board) -> Score {
+  claim (result == win) == end.is_won_by(end.turn)
+  claim (result == -win) == end.is_won_by(end.turn.other())
+  claim if not @is_wary {
+    result == score(end, if end.turn == start.turn { lean } else { -lean })
+  }
 
-  if not @is_wary { return lean }
-  won = end.store(start.turn) - start.store(start.turn)
-  lost = end.store(start.turn.other()) - start.store(start.turn.other())
-  if lost > max(won, small_capture) { -greatest_lean } else { lean }
+  sign: i16 = if end.turn == start.turn { 1 } else { -1 }
+  if @is_wary and not end.is_over() {
+    won = end.store(start.turn) - start.store(start.turn)
+    lost = end.store(start.turn.other()) - start.store(start.turn.other())
+    if lost > max(won, small_capture) { return sign * i16(careless - (lost - won)) }
+  }
+
+  score(end, sign * lean)
 }
 
 // This is a quick guess, which doesn't count laps or grand slams.

@@ -40,6 +40,6 @@ test "a wary player minds losing more than 5 seeds, unless they won as many" {
   lost_5 = set_up([4, 4, 4, 4, 4, 4, 0, 3, 4, 4, 4, 4], 5, :toy)
   lost_6 = set_up([4, 4, 4, 4, 4, 4, 0, 2, 4, 4, 4, 4], 6, :toy)
   traded_6 = set_up([0, 2, 4, 4, 4, 4, 0, 2, 4, 4, 4, 4], 6, :toy)
-  expect wary.line_lean(7, start, lost_5) == 7 and wary.line_lean(7, start, traded_6) == 7
-  expect wary.line_lean(7, start, lost_6) == -greatest_lean
+  for end in [lost_5, traded_6] { expect wary.line_score(7, start, end) == score(end, 7) }
+  expect wary.line_score(7, start, lost_6) == careless - 6
 }

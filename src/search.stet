@@ -4,7 +4,7 @@
 
 import ./board { Board, Column, row_size }
 import ./forced { can_force, is_settled, shorter_wins_count }
-import ./score { Lean, Score, Taste, may_capture, score, win }
+import ./score { Lean, Score, Taste, may_capture, win }
 
 part proofs/search
 
@@ -226,9 +226,7 @@ fn Search.try_move(edit self, column: Column) {
   if @top == 0 { @lean = @plan.taste.lean(board) }
 
   if board.is_over() or @top == @searched {
-    lean = @plan.taste.line_lean(@lean, @frames[0].board, board)
-    is_searchers_move = @top % 2 == 0
-    @frames[@top].record(-score(board, if is_searchers_move { -lean } else { lean }))
+    @frames[@top].record(-@plan.taste.line_score(@lean, @frames[0].board, board))
   } else {
     (alpha, beta) = (-@frames[@top].beta, -@frames[@top].alpha)
     @top += 1

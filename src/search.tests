@@ -15,10 +15,7 @@ pub fn board_near_end(seed: u32, moves_back: Int) -> Board {
 // The plain version, which prunes nothing and never pauses. The searcher was to move at `start`,
 // and `lean` is for their first move.
 fn leaning_minimax(board: Board, depth: Int, start: Board, taste: Taste, lean: Lean) -> Int {
-  if depth == 0 or board.is_over() {
-    line_lean = taste.line_lean(lean, start, board)
-    return score(board, if board.turn == start.turn { line_lean } else { -line_lean })
-  }
+  if depth == 0 or board.is_over() { return taste.line_score(lean, start, board) }
 
   scores = legal_moves(board)
     .map(column => -leaning_minimax(board.after(column), depth - 1, start, taste, lean))
