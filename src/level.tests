@@ -278,3 +278,12 @@ test "when every move allows a large capture or loses, the easy level's costs le
 
   expect choices >= 500
 }
+
+test "the easy level doesn't give a large capture away for a draw" {
+  var game = game_after(:easy, 80027, "301423450541354242544231421234")
+  expect game.view().pits == [0, 0, 0, 0, 0, 6, 2, 1, 0, 0, 2, 2]
+  expect Player.toy.pit(toy_move(edit game)) is 10 | 11
+
+  game = game_after(:easy, 5380, "535204354250434514")
+  expect Player.toy.pit(toy_move(edit game)) is 6 | 7
+}
