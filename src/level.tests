@@ -147,18 +147,16 @@ test "the easy level doesn't take 2 seeds if that gives 9 away" {
   }
 }
 
-// Says that the other player can answer a move by winning, or by a large capture. That's one of
-// more than 5 seeds, and more than the move took itself.
-fn is_careless(board: Board, column: Column) -> Bool {
+fn is_losing(board: Board, column: Column) -> Bool {
   next = board.after(column)
-  next.is_won_by(next.turn) or legal_moves(next).any(reply => {
-    last = next.after(reply)
-    if last.is_over() {
-      last.is_won_by(next.turn)
-    } else {
-      haul(next, reply) > max(5, haul(board, column))
-    }
-  })
+  next.is_won_by(next.turn)
+    or legal_moves(next).any(reply => next.after(reply).is_won_by(next.turn))
+}
+
+// Says that a move loses, or allows a large capture. That's one of more than 5 seeds, and more than
+// the move took itself, whether or not it ends the game.
+fn is_careless(board: Board, column: Column) -> Bool {
+  is_losing(board, column) or best_haul(board.after(column)) > max(5, haul(board, column))
 }
 
 fn expect_easy_guards(board: Board, luck: u32) {
@@ -232,12 +230,6 @@ test "when every move allows a large capture, the easy level doesn't take 2 to g
   expect Player.toy.pit(toy_move(edit game)) == 9
 }
 
-fn is_losing(board: Board, column: Column) -> Bool {
-  next = board.after(column)
-  next.is_won_by(next.turn)
-    or legal_moves(next).any(reply => next.after(reply).is_won_by(next.turn))
-}
-
 fn cost(board: Board, column: Column) -> Int {
   best_haul(board.after(column)) - haul(board, column)
 }
@@ -286,4 +278,52 @@ test "the easy level doesn't give a large capture away for a draw" {
 
   game = game_after(:easy, 5380, "535204354250434514")
   expect Player.toy.pit(toy_move(edit game)) is 6 | 7
+}
+
+// Sets up the toy's turn in a close game where the child has little but their last pit. Sowing that
+// can leave a row that the toy can't feed, so a capture can end the game with any result.
+fn starving_board(edit rng: random.Rng) -> Board {
+  loop {
+    var pits: Pits = [0; 12]
+    for pit in 0..rng.below(3) { pits[pit] = u8(1 + rng.below(2)) }
+    pits[5] = u8(1 + rng.below(6))
+    for pit in 6..12 { pits[pit] = u8(rng.below(3)) }
+    pits[6 + rng.below(6)] += u8(rng.below(5))
+
+    child_store = 15 + rng.below(10)
+    toy_store = 48 - child_store - pits.sum(seeds => Int(seeds))
+    if 0 <= toy_store <= 24
+        and Board.of(pits, [u8(child_store), u8(toy_store)], :toy, 0, none) is some(board) {
+      return board
+    }
+  }
+}
+
+fn is_winning(board: Board, column: Column) -> Bool {
+  next = board.after(column)
+  if next.is_over() { return next.is_won_by(board.turn) }
+  legal_moves(next).all(reply => next.after(reply).is_won_by(board.turn))
+}
+
+test "where a capture can end the game, the easy level takes a win, or else gives up least" {
+  var rng = random.new(1), large_draws = 0
+  for luck in 0..60_000 {
+    board = starving_board(edit rng)
+    chosen = choose(board, :easy, u32(luck))
+    if legal_moves(board).any(column => is_winning(board, column)) {
+      expect is_winning(board, chosen)
+      continue
+    }
+
+    for other in legal_moves(board).filter(column => not is_losing(board, column)) {
+      expect not is_losing(board, chosen)
+      if is_careless(board, chosen) {
+        expect is_careless(board, other) and cost(board, chosen) <= cost(board, other)
+      }
+
+      if is_careless(board, other) and endings_after(board, other).has(true) { large_draws += 1 }
+    }
+  }
+
+  expect large_draws >= 100
 }
