@@ -64,10 +64,11 @@ int main(void) {
 | medium | Looks at the child's reply, and gives nothing away on purpose | Under 60 | also looks at the toy's reply | 20% |
 | hardest | Looks about 12 moves ahead, counting both players' | 200,000 | only plays `hint`'s pits | 6% |
 
-A large capture is one of more than 5 seeds, and more than the toy's own move just took. Easy takes a
-win if it sees one. Otherwise it only allows a large capture if every move allows one or loses, and
-then plays one that costs least, of those that don't lose. A move's cost is the child's largest capture
-in reply, less its own capture. It loses if the child has won after it, or can win with their reply.
+A large capture is one of more than 5 seeds, and more than the toy's own move just took, even if it
+draws the game. Seeds that are kept at an ending don't count as captured. Easy takes a win if it sees
+one. Otherwise it only allows a large capture if every move allows one or loses, and then plays one
+that costs least, of those that don't lose. A move's cost is the child's largest capture in reply,
+less its own capture. It loses if the child has won after it, or can win with their next move.
 
 ## Save and resume
 The firmware has two slots of lasting memory, and reads and writes them itself.
@@ -214,8 +215,7 @@ proved". They are proved, one method at a time, as `stet prove --list-claims` sh
   separate plain model of the rules.
 - That where no win or loss is in sight, the search picks a move that plain minimax ranks first, and
   that a pass which is cut short only improves on the last one.
-- That beginner and easy take their captures, and that easy guards against large ones. REVIEWS.md has
-  a rare case, in a draw, where easy doesn't.
+- That beginner and easy take their captures, and that easy guards against large ones.
 - How strong the levels and hints are, and how far ahead the hardest level gets with its steps. They
   were tuned against simulated children, not real ones. The table's rates are from 20,000 games a
   level (1,200 for hardest), and the tests check them roughly, on fewer. They're for a child who never

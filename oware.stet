@@ -210,8 +210,8 @@ export fn Game.reply(edit self) -> Move fails NoMove {
     can_force(old @board, :child, 2)
   }
 
-  // Short of a win, `easy` only allows a large capture if every move allows one or loses, and then it
-  // gives up as little as it can.
+  // Short of a win, `easy` only allows a large capture if every move allows one or loses, and then
+  // it gives up as little as it can.
   claim if succeeds and @level == :easy and not can_force(old @board, :toy, 2) {
     risks_least(old @board, result.from % row_size)
   }

@@ -238,6 +238,22 @@ pub fn Board.after(self, column: Column) -> Board {
   Board { pits, stores, turn, quiet_moves, ending }
 }
 
+// Returns the stores after a legal move's capture, without the seeds that are kept if it ends the
+// game.
+pub fn Board.stores_after_capture(self, column: Column) -> [u8; 2] {
+  proved require @is_legal(column)
+  claim result[Int(@turn)] == @store(@turn) + @pits.sum() - @left(@turn.pit(column)).sum()
+  claim result[Int(@turn.other())] == @store(@turn.other())
+
+  var pits = @pits, stores = @stores
+  from = @turn.pit(column)
+  sow(edit pits, from)
+  prove pits == @sown(from)
+  stores[Int(@turn)] += u8(capture(edit pits, landing(from, @pits[from] - 1), @turn.other()))
+  prove pits == @left(from)
+  stores
+}
+
 // Says whether the house rule lets the child ask to stop.
 pub fn Board.can_stop(self) -> Bool {
   claim result == @allows_stopping()

@@ -147,6 +147,12 @@ test "the easy level doesn't take 2 seeds if that gives 9 away" {
   }
 }
 
+fn is_winning(board: Board, column: Column) -> Bool {
+  next = board.after(column)
+  if next.is_over() { return next.is_won_by(board.turn) }
+  legal_moves(next).all(reply => next.after(reply).is_won_by(board.turn))
+}
+
 fn is_losing(board: Board, column: Column) -> Bool {
   next = board.after(column)
   next.is_won_by(next.turn)
@@ -161,7 +167,8 @@ fn is_careless(board: Board, column: Column) -> Bool {
 
 fn expect_easy_guards(board: Board, luck: u32) {
   if legal_moves(board).any(column => not is_careless(board, column)) {
-    expect not is_careless(board, choose(board, :easy, luck))
+    chosen = choose(board, :easy, luck)
+    expect not is_careless(board, chosen) or is_winning(board, chosen)
   }
 }
 
@@ -297,12 +304,6 @@ fn starving_board(edit rng: random.Rng) -> Board {
       return board
     }
   }
-}
-
-fn is_winning(board: Board, column: Column) -> Bool {
-  next = board.after(column)
-  if next.is_over() { return next.is_won_by(board.turn) }
-  legal_moves(next).all(reply => next.after(reply).is_won_by(board.turn))
 }
 
 test "where a capture can end the game, the easy level takes a win, or else gives up least" {

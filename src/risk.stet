@@ -9,7 +9,8 @@ pub spec fn seeds_captured(board: Board, column: Column) -> Int {
   board.pits.sum() - board.left(board.turn.pit(column)).sum()
 }
 
-// If a reply to a move is a large capture, how many more seeds it takes than the move did. Otherwise 0.
+// If a reply to a move is a large capture, how many more seeds it takes than the move did.
+// Otherwise 0.
 pub spec fn reply_risk(board: Board, column: Column, reply: Column) -> Int {
   if not board.is_legal(column) or not board.after(column).is_legal(reply) { return 0 }
   won = seeds_captured(board, column)

@@ -65,9 +65,18 @@ pub fn Taste.lean(self, board: Board) -> Lean {
   i16(lean)
 }
 
-// Scores a line of play for the player who is to move at its `end`. This taste is that of the one
-// who was to move at `start`, and `lean` is how much they liked its first move.
-pub fn Taste.line_score(self, lean: Lean, start: Board, end: Board) -> Score {
+// Scores a line of play for the player who is to move at its `end`, where `column` leads from
+// `last`. This taste is that of the one who was to move at `start`, and `lean` is how much they
+// liked the first move.
+pub fn Taste.line_score(
+  self,
+  lean: Lean,
+  start: Board,
+  last: Board,
+  column: Column,
+  end: Board,
+) -> Score {
+  proved require last.is_legal(column) and end == last.after(column)
   claim (result == win) == end.is_won_by(end.turn)
   claim (result == -win) == end.is_won_by(end.turn.other())
   claim if not @is_wary {
@@ -75,13 +84,14 @@ pub fn Taste.line_score(self, lean: Lean, start: Board, end: Board) -> Score {
   }
 
   sign: i16 = if end.turn == start.turn { 1 } else { -1 }
-  if @is_wary and not end.is_over() {
-    won = end.store(start.turn) - start.store(start.turn)
-    lost = end.store(start.turn.other()) - start.store(start.turn.other())
-    if lost > max(won, small_capture) { return sign * i16(careless - (lost - won)) }
-  }
+  usual = score(end, sign * lean)
+  if not @is_wary or usual.abs() == win { return usual }
 
-  score(end, sign * lean)
+  // After a draw, the stores also have seeds that were only kept.
+  stores = if end.is_over() { last.stores_after_capture(column) } else { end.stores }
+  won = stores[Int(start.turn)] - start.store(start.turn)
+  lost = stores[Int(start.turn.other())] - start.store(start.turn.other())
+  if lost > max(won, small_capture) { sign * i16(careless - (lost - won)) } else { usual }
 }
 
 // This is a quick guess, which doesn't count laps or grand slams.

@@ -226,7 +226,8 @@ fn Search.try_move(edit self, column: Column) {
   if @top == 0 { @lean = @plan.taste.lean(board) }
 
   if board.is_over() or @top == @searched {
-    @frames[@top].record(-@plan.taste.line_score(@lean, @frames[0].board, board))
+    score = @plan.taste.line_score(@lean, @frames[0].board, @frames[@top].board, column, board)
+    @frames[@top].record(-score)
   } else {
     (alpha, beta) = (-@frames[@top].beta, -@frames[@top].alpha)
     @top += 1

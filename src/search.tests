@@ -1,5 +1,6 @@
 import random
 import ./board { legal_moves, random_move, set_up }
+import ./score { score }
 
 // Plays a random game, and returns the board from `moves_back` moves before its last.
 pub fn board_near_end(seed: u32, moves_back: Int) -> Board {
@@ -12,21 +13,33 @@ pub fn board_near_end(seed: u32, moves_back: Int) -> Board {
   boards[max(boards.size - 1 - moves_back, 0)]
 }
 
-// The plain version, which prunes nothing and never pauses. The searcher was to move at `start`,
-// and `lean` is for their first move.
-fn leaning_minimax(board: Board, depth: Int, start: Board, taste: Taste, lean: Lean) -> Int {
-  if depth == 0 or board.is_over() { return taste.line_score(lean, start, board) }
+// The plain version, which prunes nothing and never pauses. It scores a move for the player who
+// makes it. The searcher was to move at `start`, and `lean` is for their first move.
+fn leaning_minimax(
+  board: Board,
+  column: Column,
+  depth: Int,
+  start: Board,
+  taste: Taste,
+  lean: Lean,
+) -> Int {
+  next = board.after(column)
+  if depth == 1 or next.is_over() { return -taste.line_score(lean, start, board, column, next) }
 
-  scores = legal_moves(board)
-    .map(column => -leaning_minimax(board.after(column), depth - 1, start, taste, lean))
-  scores.max() else panic("a game that isn't over has a legal move")
+  scores =
+    legal_moves(next).map(reply => -leaning_minimax(next, reply, depth - 1, start, taste, lean))
+  scores.min() else panic("a game that isn't over has a legal move")
 }
 
-fn minimax(board: Board, depth: Int) -> Int { leaning_minimax(board, depth, board, Taste {}, 0) }
-
 fn move_score(board: Board, column: Column, depth: Int, taste: Taste) -> Int {
-  next = board.after(column)
-  0 - leaning_minimax(next, depth - 1, board, taste, taste.lean(next))
+  leaning_minimax(board, column, depth, board, taste, taste.lean(board.after(column)))
+}
+
+fn minimax(board: Board, depth: Int) -> Int {
+  if depth == 0 or board.is_over() { return score(board, 0) }
+
+  scores = legal_moves(board).map(column => -minimax(board.after(column), depth - 1))
+  scores.max() else panic("a game that isn't over has a legal move")
 }
 
 fn to_depth(board: Board, depth: Depth, taste: Taste = Taste {}) -> Search {
