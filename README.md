@@ -187,6 +187,8 @@ counting the seeds gives it the win.
   child a winning move if it has no choice. Within the depth that it has finished searching, it never
   loses sooner than it has to. All of that is about games that are played out. The toy doesn't foresee
   a request to stop, so on any level it can needlessly leave the child a win by stopping.
+- **Large captures.** Unless it can force a win by the end of the child's reply, easy only allows a
+  large capture if every move allows one or loses. Then no move that doesn't lose costs less.
 - **Records.** A record is laid out as the table of bytes says, and reads back as the game that was
   saved. A wrong format, a wrong check or any one changed byte is caught.
 - **Power cuts.** `save` has something to write exactly when the newest good record isn't this game.
@@ -215,7 +217,7 @@ proved". They are proved, one method at a time, as `stet prove --list-claims` sh
   separate plain model of the rules.
 - That where no win or loss is in sight, the search picks a move that plain minimax ranks first, and
   that a pass which is cut short only improves on the last one.
-- That beginner and easy take their captures, and that easy guards against large ones.
+- That beginner and easy take their captures.
 - How strong the levels and hints are, and how far ahead the hardest level gets with its steps. They
   were tuned against simulated children, not real ones. The table's rates are from 20,000 games a
   level (1,200 for hardest), and the tests check them roughly, on fewer. They're for a child who never

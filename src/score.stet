@@ -1,6 +1,7 @@
 // Says how good a board looks to the player whose turn it is.
 
 import ./board { Board, Column, landing, owner, row_seeds, row_size }
+import ./risk { seeds_captured }
 
 must not panic
 
@@ -81,6 +82,21 @@ pub fn Taste.line_score(
   claim (result == -win) == end.is_won_by(end.turn.other())
   claim if not @is_wary {
     result == score(end, if end.turn == start.turn { lean } else { -lean })
+  }
+
+  // After a move and its reply, only a large capture or a loss takes a wary player below
+  // `careless`.
+  claim if @is_wary
+      and end.turn == start.turn
+      and last.store(last.turn) == start.store(last.turn)
+      and result.abs() < win {
+    taken = last.store(start.turn) - start.store(start.turn)
+    given = seeds_captured(last, column)
+    if given > 5 and given > taken {
+      result == careless - (given - taken)
+    } else {
+      result >= careless
+    }
   }
 
   sign: i16 = if end.turn == start.turn { 1 } else { -1 }

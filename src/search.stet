@@ -2,9 +2,10 @@
 // keeps the line of play that it's exploring in an array, where a recursive one would use the
 // stack.
 
-import ./board { Board, Column, row_size }
+import ./board { Board, Column, row_seeds, row_size }
 import ./forced { can_force, is_settled, shorter_wins_count }
-import ./score { Lean, Score, Taste, may_capture, win }
+import ./risk { reply_risk, risk, risks_least, seeds_captured }
+import ./score { Lean, Score, Taste, careless, may_capture, win }
 
 part proofs/search
 
@@ -65,6 +66,8 @@ pub type Search {
       can_force(@root(), @root().turn.other(), moves)
     }
   }
+  // A wary search that looks two moves ahead picks the one that risks least.
+  claim if @plan.is_guarding() { @ranks_by_risk() }
   // It keeps within its plan, and doesn't dwell on a lone move.
   claim @steps_left <= @plan.allowance and @max_depth <= max(@plan.min_depth, @plan.max_depth)
   claim if @has_seen_win() { @searched < max(@plan.min_depth, @plan.max_depth) }
@@ -110,6 +113,8 @@ pub fn Search.best(self) -> Column {
       can_force(@root(), @root().turn.other(), moves)
     }
   }
+
+  claim if @plan.is_guarding() and @searched >= 2 { risks_least(@root(), result) }
 
   @frames[0].favorite
 }
@@ -227,6 +232,11 @@ fn Search.try_move(edit self, column: Column) {
 
   if board.is_over() or @top == @searched {
     score = @plan.taste.line_score(@lean, @frames[0].board, @frames[@top].board, column, board)
+    proof if @top == 1 { capture_is_stored(@root(), @frames[0].trying) }
+    prove if @plan.is_guarding() and @top == 1 and score.abs() < win {
+      risk_in(score) == reply_risk(@root(), @frames[0].trying, column)
+    }
+
     @frames[@top].record(-score)
   } else {
     (alpha, beta) = (-@frames[@top].beta, -@frames[@top].alpha)
@@ -245,6 +255,7 @@ fn Search.take_back(edit self) {
   reply = @frames[@top].alpha
   prove @frames[@top - 1].fits(@searched + 2 - @top, -reply)
   proof shorter_wins_count(@root().after(@frames[0].trying), @root().turn.other(), @searched)
+  proof if @plan.is_guarding() { last_reply_settles_risk(@frames[0], @frames[1]) }
   @top -= 1
   @frames[@top].record(-reply)
 }
