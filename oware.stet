@@ -226,7 +226,6 @@ export fn Game.reply(edit self) -> Move fails NoMove {
   search = @ready_search(:toy)
   proof shorter_wins_count(@board.after(search.best()), :toy, 1)
   prove if search.has_seen_win() and @level == :easy { can_force(@board, :toy, 2) }
-  prove if @level == :easy { search.plan.is_guarding() }
   @advance(search.best(), search.win_within(), is_win_recalled: false)
 }
 
