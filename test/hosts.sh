@@ -129,3 +129,13 @@ test "$(grep '^Try ' $out/hint.txt)" = 'Try s.'
 grep -A 1 '^Try s\.$' $out/hint.txt | grep -q '^The toy agrees to stop\.$'
 grep -q '^you 25    0  0  0  0  0  0$' $out/hint.txt
 tail -n 1 $out/hint.txt | grep -q '^You both agreed to stop\. You win!$'
+
+count_warnings() { grep -c "^The game can't be saved" $1 || true; }
+
+# The null device takes every write and keeps nothing. The toy says so once, and plays on.
+echo 42 | $out/toy easy 7 /dev/null > $out/unsaved.txt
+test $(count_warnings $out/unsaved.txt) = 1
+test "$(sed -n 's/^The toy sows \(.\):.*/\1/p' $out/unsaved.txt | tr -d '\n')" = ae
+rm $save
+echo 42 | $out/toy easy 7 $save > $out/saved.txt
+grep -v "^The game can't be saved" $out/unsaved.txt | cmp - $out/saved.txt
