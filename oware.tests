@@ -2,7 +2,7 @@ import random
 import ./src/board { legal_moves, odd_board, random_move, set_up }
 import ./src/record { flipped, forged, record_size }
 import ./src/search { board_near_end }
-import ./src/slots { Memory }
+import ./src/slots { Memory, Slot }
 
 fn Game.think_it_through(edit self) { expect @think(u32.max_value()).progress == :done }
 
@@ -619,4 +619,39 @@ test "a hint says to stop just when that wins, however it's hurried or resumed" 
   }
 
   expect stops >= 100 and (refused_wins > 0 or level != :hardest)
+}
+
+type Offset = u8 where it < record_size
+data StuckByte { slot: Slot, at: Offset, value: u8 }
+
+// Saves a game to memory that may be worn, and returns whether README.md's check says that it took.
+fn Memory.keep_and_check(edit self, game: Game, stuck: StuckByte?) -> Bool {
+  @keep(game)
+  if stuck is some(byte) {
+    edit slot = if byte.slot == :first { @first } else { @second }
+    slot[byte.at] = byte.value
+  }
+
+  @save(game) is none
+}
+
+test "reading a worn slot back shows that its save didn't take" {
+  stuck: StuckByte? = each(none, StuckByte { slot: :second, at: 10, value: 0xff })
+  var game = game_after(:easy, 7, "3"), memory = Memory {}
+  expect memory.save(game)?.slot == :first
+  expect memory.keep_and_check(game, stuck)
+
+  _ = game.answer()
+  expect memory.save(game)?.slot == :second
+  expect memory.keep_and_check(game, stuck) == (stuck is none)
+}
+
+test "a save is said to have taken just when it would be resumed" (seed: u32, stuck: StuckByte?) {
+  var rng = random.new(seed), memory = Memory {}
+  for luck in 0..6 {
+    game = Game.at(odd_board(edit rng, :child), :easy, u32(luck))
+    has_taken = memory.keep_and_check(game, stuck)
+    is_resumed = (memory.resume() == game) catch _ { false }
+    expect has_taken == is_resumed
+  }
 }

@@ -139,3 +139,18 @@ test "$(sed -n 's/^The toy sows \(.\):.*/\1/p' $out/unsaved.txt | tr -d '\n')" =
 rm $save
 echo 42 | $out/toy easy 7 $save > $out/saved.txt
 grep -v "^The game can't be saved" $out/unsaved.txt | cmp - $out/saved.txt
+
+# A move and its reply write each slot once. Whichever byte is stuck, the toy warns just if that
+# spoils a record, and plays as it would have.
+cc -O2 -Wall -Wextra -Werror -iquote $out -Wl,--wrap=fwrite hosts/c/toy.c hosts/c/worn_memory.c \
+  $out/oware_rt.o $out/liboware.a -o $out/worn_toy
+rm -f $out/sound.bin
+echo 4 | $out/toy easy 7 $out/sound.bin > $out/saved.txt
+for at in $(seq 0 59); do
+  for value in 0 255; do
+    rm $save
+    echo 4 | STUCK_AT=$at STUCK_VALUE=$value $out/worn_toy easy 7 $save > $out/worn.txt
+    test $(count_warnings $out/worn.txt) = $(($(od -An -tu1 -j$at -N1 $out/sound.bin) != value))
+    grep -v "^The game can't be saved" $out/worn.txt | cmp - $out/saved.txt
+  done
+done
