@@ -1,7 +1,10 @@
 # Notes
 
 ## Open questions
-None.
+- **Should the sample toy play on when the system refuses a write,** as on a full disk? It plays on
+  after a save that's written but doesn't take. A read or a write that fails stops it with an error.
+- **Does "loses", in rule 15, look past the child's reply?** It's taken not to, since that's as far as
+  easy sees. So its cheapest move may lose later, or let the child win by stopping.
 
 ## Rules that must always hold
 1. **The buttons never freeze.** A slice of thinking never takes more steps than it was given, and
@@ -15,7 +18,7 @@ None.
 6. **Every game ends.**
 7. **A child can beat the easy levels, and they don't look silly.**
 8. **A power cut loses one save at most.** Wherever it cuts a write, resuming gives the game being
-   saved or the one saved before it. Only a first save can leave neither.
+   saved or the one saved before it. Only a first save can leave neither. This needs two working slots.
 9. **Switching off and on gains nobody anything.** The game goes on as it would have, and a seen win
    is still won.
 10. **No bytes in the slots can crash the library or start an illegal game.** Even from a forged

@@ -15,7 +15,9 @@ firmware with one loop, and out/oware.h describes each call.
 `out/toy easy 7 game.sav` also gives the luck and a save file. The toy then saves after every move
 or stop, and on starting carries on an unfinished game at that game's own level. A save file has at
 most 60 bytes. Given a longer one, the toy stops with an error that says it isn't a save file, and
-writes nothing. Any shorter file is taken as a save, perhaps a damaged one, and is written over.
+writes nothing. Any shorter file is taken as a save, perhaps a damaged one, and is written over. The
+toy reads each save back. The first time in a run that one doesn't take, it says that the game can't
+be saved, and plays on.
 
 ## Call it
 ```c
@@ -83,12 +85,20 @@ else oware_Game_new(oware_Level_easy, oware_Player_child, luck, &game);  // resu
 // After each move or stop, or at any other moment:
 oware_WriteOrNone write = oware_Game_save(&game, &slots[0], &slots[1]);
 if (write.is_some) {
-  slots[write.value.slot] = write.value.record;
-  // Write that slot to lasting memory, from its first byte to its last.
+  oware_Slot slot = write.value.slot;
+  write_slot(slot, &write.value.record);  // To lasting memory, from its first byte to its last.
+  read_slot(slot, &slots[slot]);          // From the memory itself, and not from a cache.
+  if (oware_Game_save(&game, &slots[0], &slots[1]).is_some) {
+    // The save didn't take. Tell the child that the game can't be saved.
+  }
 }
 ```
 - `save` gives the slot that doesn't hold the newest good record, or the first if neither is good. It
   gives nothing if that record already holds this game.
+- To find out whether a save took, read its slot back and call `save` again, before any more play or
+  thinking. It took if there's nothing left to write.
+- **The promise about power cuts needs two working slots.** The library doesn't work round a worn one.
+  `save` goes on choosing it, and `resume` goes on giving the last save that took.
 - `resume` gives the game in the newest good record. With none, it fails with `nothing_saved` if each
   slot is all 0x00 or all 0xFF, and otherwise with `damaged`. It returns the game by value, which
   takes 1 KB of the caller's stack.
@@ -194,7 +204,8 @@ counting the seeds gives it the win.
 - **Power cuts.** `save` has something to write exactly when the newest good record isn't this game.
   Once that's written, `resume` gives this game. If only its first bytes are written, and the rest of
   the slot stays as it was, `resume` gives the game that it gave before, or none if it gave none. That
-  holds whatever the slots held, but doesn't cover memory that's erased before it's written.
+  holds whatever the slots held, but needs both to keep what's written to them, and doesn't cover
+  memory that's erased before it's written.
 - **Resuming.** A resumed game has the same level, luck, board and view, except that `toy_will_win`
   may differ. A finished one is the same in every way. If the toy had seen a win before the save, it
   keeps that win as under Wins, and announces it on its next move. Its thinking starts again by the
@@ -229,7 +240,7 @@ proved". They are proved, one method at a time, as `stet prove --list-claims` sh
 - That a game in which the child never asks to stop goes move for move as it did before that house
   rule, by a hash of eight games.
 - The C interface, by whole games in hosts/c/test_oware.c, and that the built library needs no heap.
-- The sample toy and its save file.
+- The sample toy and its save file, including the limit of 60 bytes and the check of each save.
 
 How long a step, a save or a resume takes was only measured. Damage to several bytes is left to the
 CRC-32, which lets about one in four billion through.

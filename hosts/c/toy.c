@@ -20,6 +20,7 @@ static bool wants_hint;
 
 static FILE *save_file;
 static oware_U8Array30 slots[2];
+static bool has_warned;
 
 // The move that the lights are tracing, one seed on each pass.
 static struct {
@@ -72,6 +73,11 @@ static void refuse_long_file(void) {
   exit(1);
 }
 
+static void read_slot(oware_Slot slot) {
+  memset(slots[slot].data, 0xff, oware_record_size);  // What the file doesn't have yet is like erased memory.
+  read_at(slot * oware_record_size, slots[slot].data, oware_record_size);
+}
+
 // Reads the slots, and carries on with their game if it's unfinished.
 static void resume_game(const char *path) {
   save_file = fopen(path, "r+b");
@@ -80,9 +86,8 @@ static void resume_game(const char *path) {
   setbuf(save_file, NULL);  // Each read has to come from the file, and not from a buffer.
   refuse_long_file();
 
-  memset(slots, 0xff, sizeof slots);  // What the file doesn't have yet is like erased memory.
-  read_at(0, slots, sizeof slots);
-
+  read_slot(oware_Slot_first);
+  read_slot(oware_Slot_second);
   oware_GameOrNoGame resumed = oware_Game_resume(&slots[0], &slots[1]);
   if (resumed.kind != oware_GameOrNoGame_ok) {
     if (resumed.failed == oware_NoGame_damaged) puts("The saved game was damaged, so this is a new one.");
@@ -99,10 +104,16 @@ static void save_game(void) {
   if (!write.is_some) return;
 
   refuse_long_file();  // It may have grown since it was opened.
-  slots[write.value.slot] = write.value.record;
   if (fseek(save_file, write.value.slot * oware_record_size, SEEK_SET) != 0
       || fwrite(write.value.record.data, oware_record_size, 1, save_file) != 1
       || fflush(save_file) != 0) fail("Can't write the save file");
+
+  // If there's still something to write once the slot is read back, the save didn't take.
+  read_slot(write.value.slot);
+  if (oware_Game_save(&game, &slots[0], &slots[1]).is_some && !has_warned) {
+    puts("The game can't be saved, but you can play on.");
+    has_warned = true;
+  }
 }
 
 // A move is saved before it's shown, so switching off can't take back one that has been seen.
