@@ -2,7 +2,7 @@
 An oware opponent for a handheld toy's C firmware. It thinks in short slices, so the buttons and
 lights keep working while it picks a move. It keeps the board, traces each seed's path for the
 lights, offers hints, and saves a game in 30 bytes. A game is one 1 KB struct, the code is about
-19 KB, and it needs no heap. It builds for 64-bit processors only.
+20 KB, and it needs no heap. It builds for 64-bit processors only.
 
 ## Build it and play
     stet release oware.stet --lib c --freestanding -o out
