@@ -54,6 +54,20 @@ test "a game that's over shows its result, and takes no more moves" {
   expect game.reply() fails :game_over
 }
 
+test "one move laps the board, captures and ends the game" {
+  var game = game_after(:beginner, 25, "32215400")
+  before = game.view()
+  expect before.pits == [0, 1, 0, 0, 0, 0, 5, 4, 0, 1, 1, 13]
+  expect before.child_store == 3 and before.toy_store == 20
+
+  move = game.answer()
+  expect move.from == 11 and move.path[..move.seeds] == [0, 1, 2, 3, 4, 5, 6, 7, 8, 9, 10, 0, 1]
+  expect move.captured == [2, 3, 0, 0, 0, 0, 0, 0, 0, 0, 0, 0]
+  expect move.swept == [0, 0, 1, 1, 1, 1, 6, 5, 1, 2, 2, 0]
+  after = game.view()
+  expect after.ending == :majority and after.child_store == 7 and after.toy_store == 41
+}
+
 test "the toy feeds the child at once when only one move does" {
   var game = Game.at(set_up([0, 0, 0, 0, 0, 0, 5, 4, 3, 2, 2, 0], 15, :toy), each(Level.all), 0)
   expect game.think(100).progress == :done
@@ -376,6 +390,43 @@ test "a forged win doesn't stop the child from winning, or the result from being
   _ = game.play(5)
   expect game.view().child_store == 28 and not game.view().toy_will_win
   expect game.after_power_cut() == game
+}
+
+// Returns byte 24 of a save, which is the most moves that the toy's win can take, or 255 for none.
+fn Game.saved_win(self) -> u8 {
+  write = Memory {}.save(self) else panic("blank slots hold no game")
+  write.record[24]
+}
+
+test "a resumed win counts down through the child's move" {
+  var game = childs_turn_after(:hardest, 4, "03205134")
+  expect game.saved_win() == 6
+
+  game = game.after_power_cut()
+  _ = game.play(2)
+  expect game.saved_win() == 5
+  expect game.think(59) == Thought { steps: 59, progress: :no_move }
+  expect game.think(u32.max_value()) == Thought { steps: 369, progress: :done }
+  expect not game.view().toy_will_win
+
+  expect game.reply().from == 8
+  expect game.view().toy_will_win and game.saved_win() == 4
+}
+
+test "a forged win is dropped once a move disproves it" {
+  record: Record = [
+    0x00, 0x01, 0x02, 0x00, 0x07, 0x00, 0x00, 0x00, 0x00, 0x05, 0x01, 0x00, 0x01, 0x03, 0x00, 0x01,
+    0x00, 0x00, 0x00, 0x01, 0x14, 0x10, 0x14, 0xff, 0x01, 0x9c, 0x2b, 0xda, 0x9b, 0x00,
+  ]
+  var game = Memory { first: record }.resume()
+  game.expect_no_stop(:play_on)
+
+  _ = game.play(2)
+  expect game.saved_win() == 255
+  expect game.answer().from == 11
+  expect game.advice() == :stop
+  _ = game.stop()
+  expect game.view().child_store == 31 and game.view().toy_store == 17
 }
 
 test "a real win that's seen after a shorter one was forged is saved" {

@@ -278,6 +278,16 @@ test "when every move allows a large capture or loses, the easy level's costs le
   expect choices >= 500
 }
 
+test "the easy level breaks a tie in cost the same way each time" {
+  var game = game_after(:easy, 75, "4353105")
+  board = set_up([1, 2, 8, 1, 1, 0, 10, 9, 7, 0, 0, 0], 0, :toy)
+  view = game.view()
+  expect view.pits == board.pits and view.child_store == 0 and view.toy_store == 9
+  expect legal_moves(board).all(column => is_careless(board, column))
+  expect legal_moves(board).map(column => cost(board, column)) == [2, 2, 4]
+  expect Player.toy.pit(toy_move(edit game)) == 7
+}
+
 test "the easy level doesn't give a large capture away for a draw" {
   var game = game_after(:easy, 80027, "301423450541354242544231421234")
   expect game.view().pits == [0, 0, 0, 0, 0, 6, 2, 1, 0, 0, 2, 2]

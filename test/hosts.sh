@@ -154,3 +154,39 @@ for at in $(seq 0 59); do
     grep -v "^The game can't be saved" $out/worn.txt | cmp - $out/saved.txt
   done
 done
+
+# Bad arguments get the usage line, and nothing else.
+rm $save
+for arguments in hard 'easy 7x' "easy 7 $save extra"; do
+  status=0
+  $out/toy $arguments < /dev/null > $out/shown.txt 2> $out/error.txt || status=$?
+  test $status = 2
+  grep -q '^usage: toy ' $out/error.txt
+  test ! -s $out/shown.txt
+  test ! -e $save
+done
+
+# A refused move gets its reason, and a character that isn't a button gets nothing.
+echo 3307x1 | $out/toy easy 7 > $out/shown.txt
+test "$(grep '^[A-Z]' $out/shown.txt | cut -d: -f1 | tr '\n' /)" = \
+  'You sow 3/The toy sows a/That pit is empty./You sow 1/The toy sows d/'
+echo 61424141 | $out/toy beginner 33 > $out/shown.txt
+tail -n 1 $out/shown.txt | grep -q '^The toy has no seeds, so you have to give it some\.$'
+
+# The last move shows what's captured, and then what's kept.
+echo 56344126434656 | $out/toy beginner 54 > $out/shown.txt
+test "$(grep ' from ' $out/shown.txt | tail -n 5 | tr -d '\n')" = \
+  '  3 captured from a  1 kept from e  2 kept from d  1 kept from c  2 kept from b'
+grep -q '^you 24    0  0  0  0  0  0$' $out/shown.txt
+grep -q '^toy 24    0  0  0  0  0  0$' $out/shown.txt
+tail -n 1 $out/shown.txt | grep -q "^An empty row can't be fed\. It's a draw\.$"
+
+# A write that the system refuses stops the toy before it shows the move.
+echo 3 | $out/toy easy 7 $save > /dev/null
+cp $save $out/before.bin
+status=0
+said=$(trap '' XFSZ; ulimit -f 0; echo 1 | $out/toy easy 7 $save 2>&1) || status=$?
+test $status = 1
+test "$(echo "$said" | sed '$d')" = "$($out/toy easy 7 $save < /dev/null)"
+echo "$said" | tail -n 1 | grep -q "^Can't write the save file"
+cmp $save $out/before.bin
