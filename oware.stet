@@ -22,12 +22,8 @@ pub type Game {
   board: Board,
   // This is none once the game is over.
   search: Search?,
-  // Once the toy has seen a forced win, the most moves that it can still take, counting both
-  // players'.
-  win_within: Depth?,
-  // That win was read from a record, which could be forged. The toy looks for it as for any other,
-  // but keeps quiet about it until its next move.
-  is_win_recalled: Bool,
+  // The forced win that the toy is following, once it has seen one.
+  win: SeenWin?,
 }
   claim if @search is some(search) {
     search.root() == @board and not @board.is_over()
@@ -41,22 +37,48 @@ pub type Game {
   claim if @search is some(search) and @board.turn == :toy {
     search.plan.min_depth >= if @level == :beginner { 1 } else { 2 }
   }
-  // A win that the toy has seen is real, and it will look far enough to find it again.
-  claim if @win_within is some(moves) and not @is_win_recalled { can_force(@board, :toy, moves) }
-  claim if @win_within is some(moves) and @search is some(search) and @board.turn == :toy {
-    search.plan.min_depth >= moves
+  // A confirmed win is real, and the toy will look far enough to find any win again.
+  claim if @win is some(win) and win.is_confirmed { can_force(@board, :toy, win.within) }
+  claim if @win is some(win) and @search is some(search) and @board.turn == :toy {
+    search.plan.min_depth >= win.within
   }
   // Only the hardest level sees a long win.
-  claim if @win_within is some(moves) and @level != :hardest {
-    moves <= if @is_win_recalled { 2 } else { 1 }
+  claim if @win is some(win) and @level != :hardest {
+    win.within <= if win.is_confirmed { 1 } else { 2 }
   }
   // Any win fits in a record, and one that's played out needs no search to confirm it.
-  claim if @win_within is some(moves) { @level.could_see_win(@board, moves) }
-  claim if @is_win_recalled { @win_within is not none and not @board.is_over() }
+  claim if @win is some(win) { @level.could_see_win(@board, win.within) }
+  claim if @win is some(win) and @board.is_over() { win.is_confirmed }
   // These two are proved for each method, including any that's added later. oware.h lists them as
   // not proved all the same, so each export that edits a game repeats them.
   claim every method { @keeps_settings_of(old self) }
   claim every pub method { @keeps_win_of(old self) }
+
+// A forced win that the toy has seen.
+data SeenWin {
+  // The most moves that it can take from the present board, counting both players'.
+  within: Depth,
+  // A search or the end of the game has shown that it's real. Otherwise it comes from a record,
+  // which could be forged. The toy looks for that one as for any other, but doesn't announce it.
+  is_confirmed: Bool,
+}
+
+fn SeenWin.from_search(search: Search) -> SeenWin? {
+  SeenWin { within: try search.win_within(), is_confirmed: true }
+}
+
+fn SeenWin.from_record(saved: Snapshot) -> SeenWin? {
+  SeenWin { within: try saved.win_within, is_confirmed: saved.board.is_over() }
+}
+
+// Returns what's left of a win once a move has led to `board`, or none if that shows it was forged.
+fn SeenWin.after_move(self, board: Board, level: Level) -> SeenWin? {
+  proved require @within > 0
+
+  within = @within - 1
+  if not level.could_see_win(board, within) { return none }
+  SeenWin { within, is_confirmed: @is_confirmed or board.is_over() }
+}
 
 // What there is to show between moves.
 pub data View {
@@ -112,7 +134,7 @@ export fn Game.view(self) -> View {
   claim result.turn == @board.turn and result.ending == @board.ending and result.level == @level
   claim result.quiet_moves == @board.quiet_moves
   claim every pit in 0..pit_count { result.playable[pit] == @board.allows(pit) }
-  claim result.toy_will_win == (@win_within is not none and not @is_win_recalled)
+  claim result.toy_will_win == (@win is some(win) and win.is_confirmed)
   claim if result.toy_will_win { @has_real_win() }
   claim if result.toy_will_win and result.ending is not none {
     result.toy_store > result.child_store
@@ -128,7 +150,7 @@ export fn Game.view(self) -> View {
     turn: @board.turn,
     playable,
     ending: @board.ending,
-    toy_will_win: @win_within is not none and not @is_win_recalled,
+    toy_will_win: @win is some(win) and win.is_confirmed,
     level: @level,
     quiet_moves: @board.quiet_moves,
   }
@@ -145,7 +167,7 @@ export fn Game.play(edit self, pit: Int) -> Move fails Refusal {
   }
 
   if @board.refusal(:child, pit) is some(reason) { fail reason }
-  @advance(pit, @win_within.map(moves => moves - 1), @is_win_recalled)
+  @advance(pit, @win)
 }
 
 // Thinks for at most `budget` steps, carrying on from the last call. A step tries one move or takes
@@ -193,20 +215,15 @@ export fn Game.reply(edit self) -> Move fails NoMove {
 
   // If the toy can force a win within the moves that it has looked ahead, it takes that win.
   claim if succeeds and old @search is some(search) {
-    if search.has_seen_win() or can_force(old @board, :toy, search.searched) {
-      @win_within is not none
-    }
+    if search.has_seen_win() or can_force(old @board, :toy, search.searched) { @win is not none }
   }
 
-  claim if succeeds { not @is_win_recalled }
+  claim if succeeds and @win is some(win) { win.is_confirmed }
 
   // It never misses a winning move. Above `beginner`, it only lets the child win on the next move
   // if nothing could stop that. (Where it has seen a win, the child can't win at all.)
   claim if succeeds and can_force(old @board, :toy, 1) { @board.is_won_by(:toy) }
-  claim if succeeds
-      and @level != :beginner
-      and @win_within is none
-      and can_force(@board, :child, 1) {
+  claim if succeeds and @level != :beginner and @win is none and can_force(@board, :child, 1) {
     can_force(old @board, :child, 2)
   }
 
@@ -226,7 +243,7 @@ export fn Game.reply(edit self) -> Move fails NoMove {
   search = @ready_search(:toy)
   proof shorter_wins_count(@board.after(search.best()), :toy, 1)
   prove if search.has_seen_win() and @level == :easy { can_force(@board, :toy, 2) }
-  @advance(search.best(), search.win_within(), is_win_recalled: false)
+  @advance(search.best(), SeenWin.from_search(search))
 }
 
 // Gives the child a hint. It's to stop if the toy would agree and the child would win, which takes
@@ -234,7 +251,7 @@ export fn Game.reply(edit self) -> Move fails NoMove {
 export fn Game.advice(self) -> Advice fails NoMove {
   claim (succeeds and result == :stop)
     == (@board.allows_stopping()
-      and @win_within is none
+      and @win is none
       and @board.stores[0] + @board.pits[..6].sum() >= 25)
   claim if succeeds and result is :pit(pit) { @has_move_for(:child) and pit == @hint() }
   claim if @has_move_for(:child) { succeeds }
@@ -270,7 +287,7 @@ export fn Game.stop(edit self) -> Pits fails NoStop {
     fails :wrong_turn
   } else if not (old @board).allows_stopping() {
     fails :too_early
-  } else if old @win_within is not none and old @board.stores[1] + old @board.pits[6..].sum() < 25 {
+  } else if old @win is not none and old @board.stores[1] + old @board.pits[6..].sum() < 25 {
     fails :play_on
   } else {
     succeeds
@@ -285,8 +302,7 @@ export fn Game.stop(edit self) -> Pits fails NoStop {
   kept = @board.pits
   @board = board
   @search = none
-  @win_within = @win_within.map(_ => 0)
-  @is_win_recalled = false
+  @win = @win.map(_ => SeenWin { within: 0, is_confirmed: true })
   kept
 }
 
@@ -306,7 +322,7 @@ export fn Game.resume(first: Record, second: Record) -> Game fails NoGame {
   }
 
   saved = slots.load(first, second)
-  Game.at(saved.board, saved.level, saved.luck, saved.win_within, is_win_recalled: true)
+  Game.at(saved.board, saved.level, saved.luck, SeenWin.from_record(saved))
 }
 
 // Says that `move` is legal, and that it's a true account of how `before` became `after`.
@@ -324,7 +340,7 @@ spec fn Game.keeps_settings_of(self, before: Game) -> Bool {
 
 // Says that the toy is following a win that it can force. Only a forged record gives it any other.
 spec fn Game.has_real_win(self) -> Bool {
-  @win_within is some(moves) and can_force(@board, :toy, moves)
+  @win is some(win) and can_force(@board, :toy, win.within)
 }
 
 spec fn Game.has_unplayed_win(self) -> Bool {
@@ -333,13 +349,17 @@ spec fn Game.has_unplayed_win(self) -> Bool {
 
 // Says that the toy hasn't let go of a win that it had seen, and that a move has brought it closer.
 spec fn Game.keeps_win_of(self, before: Game) -> Bool {
-  earlier = before.win_within else return true
+  earlier = before.win else return true
   if not before.has_real_win() { return true }
 
   @has_real_win()
-    and (before.is_win_recalled or not @is_win_recalled)
-    and @win_within is some(now)
-    and if @board == before.board { now == earlier } else { now < earlier }
+    and @win is some(now)
+    and (now.is_confirmed or not earlier.is_confirmed)
+    and if @board == before.board {
+      now.within == earlier.within
+    } else {
+      now.within < earlier.within
+    }
 }
 
 // Says that this is the game `before`, after `count` more steps of thinking.
@@ -347,8 +367,7 @@ pub spec fn Game.is_after_steps(self, before: Game, count: Int) -> Bool {
   @level == before.level
     and @luck == before.luck
     and @board == before.board
-    and @win_within == before.win_within
-    and @is_win_recalled == before.is_win_recalled
+    and @win == before.win
     and if before.search is some(search) {
       @search == search.after_steps(count)
     } else {
@@ -360,7 +379,7 @@ pub spec fn Game.is_after_steps(self, before: Game, count: Int) -> Bool {
 spec fn Game.plan(self) -> Plan {
   if @board.turn == :child { return hint_plan(@luck) }
   plan = @level.plan(@luck)
-  Plan { ..plan, min_depth: max(plan.min_depth, @win_within else 0) }
+  Plan { ..plan, min_depth: max(plan.min_depth, @win?.within else 0) }
 }
 
 // Says that no thinking has been done on the next move.
@@ -369,7 +388,7 @@ spec fn Game.is_fresh(self) -> Bool {
 }
 
 spec fn Game.is_following_long_win(self) -> Bool {
-  @level == :hardest and @board.turn == :toy and @win_within is not none
+  @level == :hardest and @board.turn == :toy and @win is not none
 }
 
 // The most steps that a move or a hint may take. These are README.md's numbers, and not the plans'.
@@ -390,44 +409,38 @@ fn Game.progress(self) -> Progress {
 
 fn Game.snapshot(self) -> Snapshot {
   claim result.level == @level and result.luck == @luck and result.board == @board
-  claim if @has_real_win() or not @has_unplayed_win() { result.win_within == @win_within }
+  claim if @has_real_win() or not @has_unplayed_win() { result.win_within == @win?.within }
   claim if @has_unplayed_win() {
     result.win_within is some(moves) and can_force(@board, :toy, moves)
   }
 
-  var win_within = @win_within
+  var win_within = @win?.within
 
   // A win counts as soon as it's seen, before its first move is played. A quicker way to a win
   // that's already known isn't worth a write, since the search finds the quickest first.
-  if @board.turn == :toy and @search is some(search) and search.win_within() is some(rest) {
-    win_within = max(@win_within else 0, rest + 1)
-    prove can_force(@board, :toy, rest + 1)
-    proof shorter_wins_count(@board, :toy, max(@win_within else 0, rest + 1))
+  if @board.turn == :toy and @search is some(search) and search.win_within() is some(moves) {
+    win_within = max(@win?.within else 0, moves)
+    prove can_force(@board, :toy, moves)
+    proof shorter_wins_count(@board, :toy, max(@win?.within else 0, moves))
   }
 
   Snapshot { level: @level, luck: @luck, board: @board, win_within }
 }
 
-fn Game.at(
-  board: Board,
-  level: Level,
-  luck: u32,
-  win_within: Depth? = none,
-  is_win_recalled: Bool = false,
-) -> Game {
-  proved require if win_within is some(moves) { level.could_see_win(board, moves) }
-  proved require if win_within is some(moves) and not is_win_recalled {
-    can_force(board, :toy, moves) and (level == :hardest or moves <= 1)
+fn Game.at(board: Board, level: Level, luck: u32, win: SeenWin? = none) -> Game {
+  proved require if win is some(seen) {
+    level.could_see_win(board, seen.within)
+      and if seen.is_confirmed {
+        can_force(board, :toy, seen.within) and (level == :hardest or seen.within <= 1)
+      } else {
+        not board.is_over()
+      }
   }
 
   claim result.level == level and result.luck == luck
-  claim result.board == board and result.win_within == win_within and result.is_fresh()
-  claim result.is_win_recalled
-    == (is_win_recalled and win_within is not none and not board.is_over())
+  claim result.board == board and result.win == win and result.is_fresh()
 
-  if board.is_over() {
-    return Game { level, luck, board, search: none, win_within, is_win_recalled: false }
-  }
+  if board.is_over() { return Game { level, luck, board, search: none, win } }
 
   var plan = hint_plan(luck)
   if board.turn == :toy {
@@ -435,17 +448,10 @@ fn Game.at(
 
     // A win that was seen could be lost by thinking less this time, so the toy has no move until
     // it has looked far enough to find that win again.
-    if win_within is some(moves) { plan.min_depth = max(plan.min_depth, moves) }
+    if win is some(seen) { plan.min_depth = max(plan.min_depth, seen.within) }
   }
 
-  Game {
-    level,
-    luck,
-    board,
-    search: Search.new(board, plan),
-    win_within,
-    is_win_recalled: is_win_recalled and win_within is not none,
-  }
+  Game { level, luck, board, search: Search.new(board, plan), win }
 }
 
 // Returns the search, if it has a move for `player`.
@@ -464,7 +470,7 @@ fn Game.agreed_board(self) -> Board fails NoStop {
   // The toy is a good sport, but never gives up a win that it has seen. That goes for a recalled
   // one too, or switching off and on would get the child out of it.
   board = @board.stopped()
-  if @win_within is not none and not board.is_won_by(:toy) { fail :play_on }
+  if @win is not none and not board.is_won_by(:toy) { fail :play_on }
   board
 }
 
@@ -473,24 +479,29 @@ fn Game.can_win_by_stopping(self) -> Bool {
   board.is_won_by(:child)
 }
 
-fn Game.advance(edit self, column: Column, win_within: Depth?, is_win_recalled: Bool) -> Move {
+// Plays a move for either player. `win` is the one that the toy has before that move.
+fn Game.advance(edit self, column: Column, win: SeenWin?) -> Move {
   proved require @board.is_legal(column)
-  proved require if win_within is some(moves) { moves < @level.plan(@luck).max_depth }
-  proved require if win_within is some(moves) and not is_win_recalled {
-    can_force(@board.after(column), :toy, moves)
+  proved require if win is some(seen) { 1 <= seen.within <= @level.plan(@luck).max_depth }
+  proved require if win is some(seen) and seen.is_confirmed {
+    can_force(@board.after(column), :toy, seen.within - 1)
   }
 
   claim is_played(result, old @board, @board) and result.from == (old @board).turn.pit(column)
-  claim @board.turn != old @board.turn and @is_fresh() and (is_win_recalled or not @is_win_recalled)
-  claim @win_within == win_within
-    or (@win_within is none and win_within is some(moves) and not can_force(@board, :toy, moves))
+  claim @board.turn != old @board.turn and @is_fresh()
+
+  // The win comes one move closer, and is only dropped if it's false.
+  claim if @win is some(now) {
+    win is some(seen)
+      and now.within == seen.within - 1
+      and (now.is_confirmed or not seen.is_confirmed)
+  } else if win is some(seen) {
+    not can_force(@board, :toy, seen.within - 1)
+  }
 
   move = Move.of(@board, column)
   board = @board.after(column)
-
-  // A move can show that a recalled win was forged.
-  is_possible = win_within is some(moves) and @level.could_see_win(board, moves)
-  self = Game.at(board, @level, @luck, if is_possible { win_within } else { none }, is_win_recalled)
+  self = Game.at(board, @level, @luck, win?.after_move(board, @level))
   move
 }
 
@@ -562,7 +573,7 @@ pub proof fn resuming_carries_on(game: Game, first: Record, second: Record) {
 
   // A win that the toy has seen is still there, and no further away.
   claim if game.has_real_win() or game.has_unplayed_win() { resumed.has_real_win() }
-  claim if game.has_real_win() { resumed.win_within == game.win_within }
+  claim if game.has_real_win() { resumed.win?.within == game.win?.within }
 
   // Unless it has only just seen one, the thinking starts again exactly as it did before.
   claim if game.has_real_win() or not game.has_unplayed_win() { resumed.plan() == game.plan() }

@@ -162,7 +162,7 @@ test "a win that's been seen is carried through, even if the toy is then hurried
     var game = Game.at(board, :hardest, u32(seed))
     _ = game.think(3000)
     _ = game.reply()
-    if game.win_within is some(moves) {
+    if game.win?.within is some(moves) {
       expect_toy_wins(game, moves)
       expect_toy_wins(game, moves, has_power_cuts: true)
       if moves >= 6 { long_wins += 1 }
@@ -330,7 +330,7 @@ test "a win is kept from before its first move, through a power cut at every mov
   while game.think(1).progress == :no_move { expect memory.save(game) is none }
   expect memory.save(game) is none
   expect game.reply().from == 9
-  expect_toy_wins(game, game.win_within else panic("it has seen a win"), has_power_cuts: true)
+  expect_toy_wins(game, game.win?.within else panic("it has seen a win"), has_power_cuts: true)
 }
 
 test "a game goes on as it would have, wherever the power is cut" (level: Level, seed: u32) {
@@ -551,7 +551,7 @@ test "stopping doesn't get the child out of a seen win, even after a power cut" 
   expect game.board.can_stop() and not game.board.stopped().is_won_by(:toy)
   game.expect_no_stop(:play_on)
   game.after_power_cut().expect_no_stop(:play_on)
-  expect_toy_wins(game, game.win_within else panic("it has seen a win"))
+  expect_toy_wins(game, game.win?.within else panic("it has seen a win"))
 }
 
 test "a toy that has seen a win agrees to stop if it wins the count" {

@@ -122,21 +122,21 @@ pub fn Search.best(self) -> Column {
 // Says whether `best` forces a win, within `searched + 1` moves.
 pub fn Search.has_seen_win(self) -> Bool { @frames[0].alpha == win }
 
-// If a win has been seen, returns how many moves it can take after `best`.
+// If a win has been seen, returns the most moves that it can take, counting `best` as the first.
 pub fn Search.win_within(self) -> Depth? {
-  claim if result is some(moves) { can_force(@root().after(@best()), @root().turn, moves) }
-  claim if result is some(moves) { moves < max(@plan.min_depth, @plan.max_depth) }
+  claim if result is some(moves) { can_force(@root().after(@best()), @root().turn, moves - 1) }
+  claim if result is some(moves) { 1 <= moves <= max(@plan.min_depth, @plan.max_depth) }
 
   // Once it has a move, it has missed no win within the depth that it had to look.
   claim every moves in 0..=max(@searched, @plan.min_depth) {
     if @has_move() and can_force(@root(), @root().turn, moves) {
-      result is some(rest) and rest < moves
+      result is some(seen) and seen <= moves
     }
   } by {
     shorter_wins_count(@root(), @root().turn, @searched)
   }
 
-  if @has_seen_win() { @searched } else { none }
+  if @has_seen_win() { @searched + 1 } else { none }
 }
 
 // Says whether `best` is fit to play.
