@@ -10,7 +10,7 @@ import ./src/record { Record, Snapshot }
 import ./src/risk { risks_least }
 import ./src/search { Depth, Plan, Search, steps_add_up }
 import ./src/slots { NoGame, Write, is_safe_save, last_saved }
-import ./src/trace { Move }
+import ./src/trace { Move, trace_move }
 
 must not panic
 
@@ -499,8 +499,7 @@ fn Game.advance(edit self, column: Column, win: SeenWin?) -> Move {
     not can_force(@board, :toy, seen.within - 1)
   }
 
-  move = Move.of(@board, column)
-  board = @board.after(column)
+  (move, board) = trace_move(@board, column)
   self = Game.at(board, @level, @luck, win?.after_move(board, @level))
   move
 }

@@ -138,6 +138,17 @@ pub type Board {
     @turn == :child and 20 <= @quiet_moves < 60 and @stores[0] <= 36 and @stores[1] <= 36
   }
 
+// What a move does, stage by stage.
+pub data Outcome {
+  // The pits once the seeds are sown, and then once any capture is taken.
+  sown: Pits,
+  left: Pits,
+  // All the seeds that each player has captured by then, the child's first. If the move ends the
+  // game, the board's stores also get the seeds that are kept.
+  captured: [u8; 2],
+  board: Board,
+}
+
 pub fn Board.new(first: Player) -> Board {
   Board { pits: [4; pit_count], stores: [0, 0], turn: first, quiet_moves: 0, ending: none }
 }
@@ -205,29 +216,44 @@ pub fn Board.refusal(self, player: Player, pit: Int) -> Refusal? {
   if @is_legal(pit % row_size) { none } else { :must_feed }
 }
 
-// Returns the board after a legal move. If that ends the game, each player keeps what's left in
-// their own row.
+// Returns just the board after a legal move.
 pub fn Board.after(self, column: Column) -> Board {
   proved require @is_legal(column)
-  claim result.turn == @turn.other()
-  claim @becomes(if @turn == :child { column } else { column + 6 }, result)
+
+  @outcome(column).board
+}
+
+// Plays a legal move. If that ends the game, each player keeps what's left in their own row. It's
+// inline so that a caller doesn't pay for the stages that it ignores.
+pub inline fn Board.outcome(self, column: Column) -> Outcome {
+  proved require @is_legal(column)
+  spec next = result.board
+
+  claim next.turn == @turn.other()
+  claim @becomes(if @turn == :child { column } else { column + 6 }, next)
+  claim result.sown == @sown(@turn.pit(column)) and result.left == @left(@turn.pit(column))
+  claim result.captured[Int(@turn)] == @store(@turn) + @pits.sum() - result.left.sum()
+  claim result.captured[Int(next.turn)] == @store(next.turn)
 
   // Every game ends.
-  claim 0 <= result.moves_left() < @moves_left()
+  claim 0 <= next.moves_left() < @moves_left()
 
   // The other player is never left with an empty row, even by a game's last move.
-  claim row_seeds(result.pits, result.turn) + result.store(result.turn) > @store(result.turn)
+  claim row_seeds(next.pits, next.turn) + next.store(next.turn) > @store(next.turn)
 
   var pits = @pits, stores = @stores
   from = @turn.pit(column)
   turn = @turn.other()
   sow(edit pits, from)
   prove pits == @sown(from)
-  captured = capture(edit pits, landing(from, @pits[from] - 1), turn)
-  prove pits == @left(from)
-  stores[Int(@turn)] += u8(captured)
-  quiet_moves: u8 = if captured > 0 { 0 } else { @quiet_moves + 1 }
+  sown = pits
 
+  won = capture(edit pits, landing(from, @pits[from] - 1), turn)
+  prove pits == @left(from)
+  stores[Int(@turn)] += u8(won)
+  (left, captured) = (pits, stores)
+
+  quiet_moves: u8 = if won > 0 { 0 } else { @quiet_moves + 1 }
   ending = find_ending(pits, stores, turn, quiet_moves)
   if ending is not none {
     stores[Int(Player.child)] += u8(row_seeds(pits, :child))
@@ -235,23 +261,7 @@ pub fn Board.after(self, column: Column) -> Board {
     pits = [0; pit_count]
   }
 
-  Board { pits, stores, turn, quiet_moves, ending }
-}
-
-// Returns the stores after a legal move's capture, without the seeds that are kept if it ends the
-// game.
-pub fn Board.stores_after_capture(self, column: Column) -> [u8; 2] {
-  proved require @is_legal(column)
-  claim result[Int(@turn)] == @store(@turn) + @pits.sum() - @left(@turn.pit(column)).sum()
-  claim result[Int(@turn.other())] == @store(@turn.other())
-
-  var pits = @pits, stores = @stores
-  from = @turn.pit(column)
-  sow(edit pits, from)
-  prove pits == @sown(from)
-  stores[Int(@turn)] += u8(capture(edit pits, landing(from, @pits[from] - 1), @turn.other()))
-  prove pits == @left(from)
-  stores
+  Outcome { sown, left, captured, board: Board { pits, stores, turn, quiet_moves, ending } }
 }
 
 // Says whether the house rule lets the child ask to stop.

@@ -5,7 +5,7 @@ import ./board {
 }
 import ./record { Record, record_size }
 import ./search { Search, board_near_end }
-import ./trace { Move }
+import ./trace { trace_move }
 
 fn choose(board: Board, level: Level, luck: u32) -> Column {
   var search = Search.new(board, level.plan(luck))
@@ -15,7 +15,8 @@ fn choose(board: Board, level: Level, luck: u32) -> Column {
 
 // How many seeds a move captures, leaving out those that are kept when the game ends.
 fn haul(board: Board, column: Column) -> Int {
-  Move.of(board, column).captured.sum(seeds => Int(seeds))
+  (move, _) = trace_move(board, column)
+  move.captured.sum(seeds => Int(seeds))
 }
 
 fn best_haul(board: Board) -> Int {

@@ -1,7 +1,6 @@
 // Says how good a board looks to the player whose turn it is.
 
-import ./board { Board, Column, landing, owner, row_seeds, row_size }
-import ./risk { seeds_captured }
+import ./board { Board, Column, Outcome, landing, owner, row_seeds, row_size }
 
 must not panic
 
@@ -66,48 +65,30 @@ pub fn Taste.lean(self, board: Board) -> Lean {
   i16(lean)
 }
 
-// Scores a line of play for the player who is to move at its `end`, where `column` leads from
-// `last`. This taste is that of the one who was to move at `start`, and `lean` is how much they
-// liked the first move.
-pub fn Taste.line_score(
-  self,
-  lean: Lean,
-  start: Board,
-  last: Board,
-  column: Column,
-  end: Board,
-) -> Score {
-  proved require last.is_legal(column) and end == last.after(column)
-  claim (result == win) == end.is_won_by(end.turn)
-  claim (result == -win) == end.is_won_by(end.turn.other())
+// Scores a line of play for the player who is to move after its `last` move. This taste is that of
+// the one who was to move at `start`, and `lean` is how much they liked the first move.
+pub fn Taste.line_score(self, lean: Lean, start: Board, last: Outcome) -> Score {
+  claim (result == win) == last.board.is_won_by(last.board.turn)
+  claim (result == -win) == last.board.is_won_by(last.board.turn.other())
   claim if not @is_wary {
-    result == score(end, if end.turn == start.turn { lean } else { -lean })
+    result == score(last.board, if last.board.turn == start.turn { lean } else { -lean })
   }
 
-  // After a move and its reply, only a large capture or a loss takes a wary player below
-  // `careless`.
-  claim if @is_wary
-      and end.turn == start.turn
-      and last.store(last.turn) == start.store(last.turn)
-      and result.abs() < win {
-    taken = last.store(start.turn) - start.store(start.turn)
-    given = seeds_captured(last, column)
-    if given > 5 and given > taken {
-      result == careless - (given - taken)
-    } else {
-      result >= careless
-    }
+  // Only a large capture or a loss takes a wary player below `careless`.
+  claim if @is_wary and result.abs() < win {
+    own = if last.board.turn == start.turn { result } else { -result }
+    taken = last.captured[Int(start.turn)] - start.store(start.turn)
+    given = last.captured[Int(start.turn.other())] - start.store(start.turn.other())
+    if given > 5 and given > taken { own == careless - (given - taken) } else { own >= careless }
   }
 
-  sign: i16 = if end.turn == start.turn { 1 } else { -1 }
-  usual = score(end, sign * lean)
+  sign: i16 = if last.board.turn == start.turn { 1 } else { -1 }
+  usual = score(last.board, sign * lean)
   if not @is_wary or usual.abs() == win { return usual }
 
-  // After a draw, the stores also have seeds that were only kept.
-  stores = if end.is_over() { last.stores_after_capture(column) } else { end.stores }
-  won = stores[Int(start.turn)] - start.store(start.turn)
-  lost = stores[Int(start.turn.other())] - start.store(start.turn.other())
-  if lost > max(won, small_capture) { sign * i16(careless - (lost - won)) } else { usual }
+  taken = last.captured[Int(start.turn)] - start.store(start.turn)
+  given = last.captured[Int(start.turn.other())] - start.store(start.turn.other())
+  if given > max(taken, small_capture) { sign * i16(careless - (given - taken)) } else { usual }
 }
 
 // This is a quick guess, which doesn't count laps or grand slams.

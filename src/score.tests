@@ -36,9 +36,8 @@ test "a seed in a player's own row counts for an eighth of a captured one" {
 
 // Returns a wary toy's score for its move and the child's reply, and then the usual one.
 fn wary_scores(start: Board, column: Column, reply: Column) -> (Score, Score) {
-  last = start.after(column)
-  end = last.after(reply)
-  (Taste { is_wary: true }.line_score(7, start, last, reply, end), score(end, 7))
+  last = start.after(column).outcome(reply)
+  (Taste { is_wary: true }.line_score(7, start, last), score(last.board, 7))
 }
 
 test "a wary player minds losing more than 5 seeds, unless they won as many" {

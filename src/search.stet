@@ -227,17 +227,23 @@ fn Search.try_move(edit self, column: Column) {
   claim @root() == (old self).root() and @plan == old @plan
 
   @frames[@top].trying = u8(column)
-  board = @frames[@top].board.after(column)
+  outcome = @frames[@top].board.outcome(column)
+  board = outcome.board
+  prove board == @frames[@top].board.after(column)
   if @top == 0 { @lean = @plan.taste.lean(board) }
 
   if board.is_over() or @top == @searched {
-    score = @plan.taste.line_score(@lean, @frames[0].board, @frames[@top].board, column, board)
+    score = @plan.taste.line_score(@lean, @frames[0].board, outcome)
     proof if @top == 1 { capture_is_stored(@root(), @frames[0].trying) }
     prove if @plan.is_guarding() and @top == 1 and score.abs() < win {
       risk_in(score) == reply_risk(@root(), @frames[0].trying, column)
     }
 
+    prove if @plan.is_guarding() and @top == 0 and score.abs() < win { risk_in(-score) == 0 }
+    prove if @top == 0 and board.is_over() { risk(@root(), column) == 0 }
     @frames[@top].record(-score)
+    prove if @plan.is_guarding() and @searched == 1 { @frames[0].has_least_risk() }
+    prove if @plan.is_guarding() and @top == 1 { @frames[0].has_worst_reply(@frames[1]) }
   } else {
     (alpha, beta) = (-@frames[@top].beta, -@frames[@top].alpha)
     @top += 1

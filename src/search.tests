@@ -23,8 +23,9 @@ fn leaning_minimax(
   taste: Taste,
   lean: Lean,
 ) -> Int {
-  next = board.after(column)
-  if depth == 1 or next.is_over() { return -taste.line_score(lean, start, board, column, next) }
+  outcome = board.outcome(column)
+  next = outcome.board
+  if depth == 1 or next.is_over() { return -taste.line_score(lean, start, outcome) }
 
   scores =
     legal_moves(next).map(reply => -leaning_minimax(next, reply, depth - 1, start, taste, lean))

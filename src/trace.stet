@@ -1,6 +1,6 @@
 // Describes a move seed by seed, for the lights.
 
-import ./board { Board, Column, Pits, Player, capture, landing, pit_count, seed_count, sow }
+import ./board { Board, Column, Pits, Player, landing, pit_count, seed_count }
 
 must not panic
 
@@ -55,30 +55,27 @@ pub spec fn Move.is_exact(self, before: Board) -> Bool {
     and every seed in @seeds..48 { @path[seed] == 0 }
 }
 
-pub fn Move.of(before: Board, column: Column) -> Move {
+// Plays a legal move, and returns what the lights should show and the board that it leads to.
+pub fn trace_move(before: Board, column: Column) -> (Move, Board) {
   proved require before.is_legal(column)
-  claim result.from == before.turn.pit(column)
-  claim result.leads(before, before.after(column))
-  claim result.is_exact(before)
+  claim result.0.from == before.turn.pit(column) and result.1 == before.after(column)
+  claim result.0.leads(before, before.after(column))
+  claim result.0.is_exact(before)
 
   from = before.turn.pit(column)
   seeds = before.pits[from]
+  outcome = before.outcome(column)
 
-  var sown = before.pits
-  sow(edit sown, from)
-  prove sown == before.sown(from)
-  var left = sown
-  _ = capture(edit left, landing(from, seeds - 1), before.turn.other())
-  prove left == before.left(from)
-
-  Move {
+  move = Move {
     player: before.turn,
     from: u8(from),
     seeds,
     path: path_of(from, seeds),
-    captured: difference(sown, left),
-    swept: if before.after(column).is_over() { left } else { [0; pit_count] },
+    captured: difference(outcome.sown, outcome.left),
+    swept: if outcome.board.is_over() { outcome.left } else { [0; pit_count] },
   }
+
+  (move, outcome.board)
 }
 
 fn path_of(from: board.Pit, seeds: u8) -> [u8; seed_count] {
