@@ -7,7 +7,7 @@ import ./src/board { Board, Column, Ending, Pits, Player, Refusal, pit_count, ro
 import ./src/forced { can_force, is_settled, shorter_wins_count }
 import ./src/level { Level, hint_plan }
 import ./src/record { Record, Snapshot }
-import ./src/risk { risks_least }
+import ./src/large_capture { costs_least }
 import ./src/search { Depth, Plan, Search, steps_add_up }
 import ./src/slots { NoGame, Write, is_safe_save, last_saved }
 import ./src/trace { Move, trace_move }
@@ -230,7 +230,7 @@ export fn Game.reply(edit self) -> Move fails NoMove {
   // Short of a win, `easy` only allows a large capture if every move allows one or loses, and then
   // it gives up as little as it can.
   claim if succeeds and @level == :easy and not can_force(old @board, :toy, 2) {
-    risks_least(old @board, result.from % row_size)
+    costs_least(old @board, result.from % row_size)
   }
 
   // It plays the search's choice. As far as it has looked, that only loses as soon as it must.

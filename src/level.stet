@@ -14,7 +14,7 @@ const tie_breaker = 3
 // The easy levels never blunder at random, which is what looks silly. They play as a kind teacher
 // would: they take their own captures, and like to leave one for the child.
 pub fn Level.plan(self, luck: u32) -> Plan {
-  claim result.taste.luck == luck and result.taste.is_wary == (self == :easy)
+  claim result.taste.luck == luck and result.taste.avoids_large_captures == (self == :easy)
   claim if self is :medium | :hardest { result.taste.kindness == 0 }
   claim if self == :hardest { result.taste.most_lean() < seed_worth }
 
@@ -25,13 +25,14 @@ pub fn Level.plan(self, luck: u32) -> Plan {
       Plan { min_depth: 1, max_depth: 1, allowance: 0, taste }
     }
     // This sees the child's reply, and its kindness is only worth a small capture. Its greed has to
-    // outweigh that reply too, and the heaps that either player sows, so only wariness curbs it.
+    // outweigh that reply too, and the heaps that either player sows, so only a large capture
+    // curbs it.
     :easy => {
       taste = Taste {
         whim: seed_worth,
         greed: u8.max_value(),
         kindness: 4 * seed_worth,
-        is_wary: true,
+        avoids_large_captures: true,
         luck,
       }
 
@@ -63,7 +64,7 @@ pub fn Level.could_see_win(self, board: Board, moves: Depth) -> Bool {
 // A hint is the same on every level. It's stronger than `medium`, and quicker than `hardest`.
 pub fn hint_plan(luck: u32) -> Plan {
   claim result.taste.luck == luck and result.taste.kindness == 0
-  claim result.taste.most_lean() < seed_worth and not result.taste.is_wary
+  claim result.taste.most_lean() < seed_worth and not result.taste.avoids_large_captures
 
   Plan { min_depth: 2, max_depth: 8, allowance: 20_000, taste: Taste { whim: tie_breaker, luck } }
 }

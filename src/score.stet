@@ -18,12 +18,12 @@ const greatest_lean = 1000
 // An amount that's added to a score, to favor one move over another.
 pub type Lean = i16 where -greatest_lean <= it <= greatest_lean
 
-// A capture of this many seeds or fewer is one that a wary player doesn't mind giving away.
+// A capture of this many seeds or fewer is never a large one.
 const small_capture = 5
 
-// A wary player scores a line that gives a large capture away as this, less what it costs in seeds.
+// A player who avoids large captures scores a line that allows one as this, less its cost in seeds.
 // That's worse than anything else but a loss.
-pub const careless = -9000
+pub const large_capture_score = -9000
 
 // A lean doesn't count once the game is over, so it never hides a win or a loss.
 pub fn score(board: Board, lean: Lean) -> Score {
@@ -47,8 +47,8 @@ pub data Taste {
   greed: u8 = 0,
   // For a move that leaves the other player something to capture.
   kindness: u8 = 0,
-  // Avoids giving a large capture away, however much it likes the move otherwise.
-  is_wary: Bool = false,
+  // This outweighs the amounts above, however much it likes a move otherwise.
+  avoids_large_captures: Bool = false,
   // Decides the whims, together with the board.
   luck: u32 = 0,
 }
@@ -70,25 +70,33 @@ pub fn Taste.lean(self, board: Board) -> Lean {
 pub fn Taste.line_score(self, lean: Lean, start: Board, last: Outcome) -> Score {
   claim (result == win) == last.board.is_won_by(last.board.turn)
   claim (result == -win) == last.board.is_won_by(last.board.turn.other())
-  claim if not @is_wary {
+  claim if not @avoids_large_captures {
     result == score(last.board, if last.board.turn == start.turn { lean } else { -lean })
   }
 
-  // Only a large capture or a loss takes a wary player below `careless`.
-  claim if @is_wary and result.abs() < win {
+  // A large capture is ranked by its cost, below every other line that doesn't lose.
+  claim if @avoids_large_captures and result.abs() < win {
     own = if last.board.turn == start.turn { result } else { -result }
     taken = last.captured[Int(start.turn)] - start.store(start.turn)
     given = last.captured[Int(start.turn.other())] - start.store(start.turn.other())
-    if given > 5 and given > taken { own == careless - (given - taken) } else { own >= careless }
+    if given > 5 and given > taken {
+      own == large_capture_score - (given - taken)
+    } else {
+      own >= large_capture_score
+    }
   }
 
   sign: i16 = if last.board.turn == start.turn { 1 } else { -1 }
   usual = score(last.board, sign * lean)
-  if not @is_wary or usual.abs() == win { return usual }
+  if not @avoids_large_captures or usual.abs() == win { return usual }
 
   taken = last.captured[Int(start.turn)] - start.store(start.turn)
   given = last.captured[Int(start.turn.other())] - start.store(start.turn.other())
-  if given > max(taken, small_capture) { sign * i16(careless - (given - taken)) } else { usual }
+  if given > max(taken, small_capture) {
+    sign * i16(large_capture_score - (given - taken))
+  } else {
+    usual
+  }
 }
 
 // This is a quick guess, which doesn't count laps or grand slams.

@@ -34,32 +34,32 @@ test "a seed in a player's own row counts for an eighth of a captured one" {
   expect score(set_up(pits, 2, :toy), 0) == -seed_worth
 }
 
-// Returns a wary toy's score for its move and the child's reply, and then the usual one.
-fn wary_scores(start: Board, column: Column, reply: Column) -> (Score, Score) {
+// Scores the toy's move and the child's reply, with large captures avoided and then without.
+fn line_scores(start: Board, column: Column, reply: Column) -> (Score, Score) {
   last = start.after(column).outcome(reply)
-  (Taste { is_wary: true }.line_score(7, start, last), score(last.board, 7))
+  (Taste { avoids_large_captures: true }.line_score(7, start, last), score(last.board, 7))
 }
 
-test "a wary player minds losing more than 5 seeds, unless they won as many" {
+test "a capture of more than 5 seeds is large, unless the move before took as many" {
   // The toy plays pit 11, and then the child's pit 5 captures pits 6 and 7.
-  lost_5 = set_up([4, 4, 4, 4, 4, 2, 1, 2, 4, 4, 4, 2], 4, :toy)
-  lost_6 = set_up([4, 4, 4, 4, 4, 2, 2, 2, 4, 4, 4, 2], 4, :toy)
+  gave_5 = set_up([4, 4, 4, 4, 4, 2, 1, 2, 4, 4, 4, 2], 4, :toy)
+  gave_6 = set_up([4, 4, 4, 4, 4, 2, 2, 2, 4, 4, 4, 2], 4, :toy)
   traded_6 = set_up([2, 2, 4, 4, 4, 2, 2, 2, 4, 4, 4, 2], 4, :toy)
   traded_5_for_6 = set_up([1, 2, 4, 4, 4, 2, 2, 2, 4, 4, 4, 2], 4, :toy)
-  (wary, usual) = wary_scores(each(lost_5, traded_6), 5, 5)
-  expect wary == usual
-  expect wary_scores(lost_6, 5, 5).0 == careless - 6
-  expect wary_scores(traded_5_for_6, 5, 5).0 == careless - 1
+  (avoiding, usual) = line_scores(each(gave_5, traded_6), 5, 5)
+  expect avoiding == usual
+  expect line_scores(gave_6, 5, 5).0 == large_capture_score - 6
+  expect line_scores(traded_5_for_6, 5, 5).0 == large_capture_score - 1
 }
 
-test "in a draw, a wary player counts the seeds that are captured, and not those that are kept" {
+test "in a draw, a cost counts the seeds that are captured, and not those that are kept" {
   // The child captures 6, and the toy keeps 7.
   captured = set_up([0, 0, 0, 0, 0, 6, 2, 1, 0, 0, 2, 2], 18, :toy)
   expect captured.after(0).after(5).stores == [24, 24]
-  expect wary_scores(captured, 0, 5).0 == careless - 6
+  expect line_scores(captured, 0, 5).0 == large_capture_score - 6
 
   // On the 60th move with no capture, the child keeps 8, and the toy 1.
   kept = set_up([1, 7, 0, 0, 0, 0, 1, 0, 0, 0, 0, 0], 16, :toy, 58)
   expect kept.after(0).after(0).stores == [24, 24]
-  expect wary_scores(kept, 0, 0).0 == 0
+  expect line_scores(kept, 0, 0).0 == 0
 }

@@ -4,8 +4,8 @@
 
 import ./board { Board, Column, row_seeds, row_size }
 import ./forced { can_force, is_settled, shorter_wins_count }
-import ./risk { reply_risk, risk, risks_least, seeds_captured }
-import ./score { Lean, Score, Taste, careless, may_capture, win }
+import ./large_capture { costs_least, move_cost, reply_cost, seeds_captured }
+import ./score { Lean, Score, Taste, large_capture_score, may_capture, win }
 
 part proofs/search
 
@@ -66,8 +66,8 @@ pub type Search {
       can_force(@root(), @root().turn.other(), moves)
     }
   }
-  // A wary search that looks two moves ahead picks the one that risks least.
-  claim if @plan.is_guarding() { @ranks_by_risk() }
+  // Where large captures are avoided, it picks a move that costs least.
+  claim if @plan.counts_costs() { @ranks_by_cost() }
   // It keeps within its plan, and doesn't dwell on a lone move.
   claim @steps_left <= @plan.allowance and @max_depth <= max(@plan.min_depth, @plan.max_depth)
   claim if @has_seen_win() { @searched < max(@plan.min_depth, @plan.max_depth) }
@@ -114,7 +114,7 @@ pub fn Search.best(self) -> Column {
     }
   }
 
-  claim if @plan.is_guarding() and @searched >= 2 { risks_least(@root(), result) }
+  claim if @plan.counts_costs() and @searched >= 2 { costs_least(@root(), result) }
 
   @frames[0].favorite
 }
@@ -235,15 +235,15 @@ fn Search.try_move(edit self, column: Column) {
   if board.is_over() or @top == @searched {
     score = @plan.taste.line_score(@lean, @frames[0].board, outcome)
     proof if @top == 1 { capture_is_stored(@root(), @frames[0].trying) }
-    prove if @plan.is_guarding() and @top == 1 and score.abs() < win {
-      risk_in(score) == reply_risk(@root(), @frames[0].trying, column)
+    prove if @plan.counts_costs() and @top == 1 and score.abs() < win {
+      cost_in(score) == reply_cost(@root(), @frames[0].trying, column)
     }
 
-    prove if @plan.is_guarding() and @top == 0 and score.abs() < win { risk_in(-score) == 0 }
-    prove if @top == 0 and board.is_over() { risk(@root(), column) == 0 }
+    prove if @plan.counts_costs() and @top == 0 and score.abs() < win { cost_in(-score) == 0 }
+    prove if @top == 0 and board.is_over() { move_cost(@root(), column) == 0 }
     @frames[@top].record(-score)
-    prove if @plan.is_guarding() and @searched == 1 { @frames[0].has_least_risk() }
-    prove if @plan.is_guarding() and @top == 1 { @frames[0].has_worst_reply(@frames[1]) }
+    prove if @plan.counts_costs() and @searched == 1 { @frames[0].has_least_cost() }
+    prove if @plan.counts_costs() and @top == 1 { @frames[0].has_worst_reply(@frames[1]) }
   } else {
     (alpha, beta) = (-@frames[@top].beta, -@frames[@top].alpha)
     @top += 1
@@ -261,7 +261,7 @@ fn Search.take_back(edit self) {
   reply = @frames[@top].alpha
   prove @frames[@top - 1].fits(@searched + 2 - @top, -reply)
   proof shorter_wins_count(@root().after(@frames[0].trying), @root().turn.other(), @searched)
-  proof if @plan.is_guarding() { last_reply_settles_risk(@frames[0], @frames[1]) }
+  proof if @plan.counts_costs() { last_reply_settles_cost(@frames[0], @frames[1]) }
   @top -= 1
   @frames[@top].record(-reply)
 }

@@ -57,27 +57,28 @@ spec fn Frame.is_finished(self) -> Bool {
   @alpha >= @beta or every column in 0..row_size { not @untried[column] }
 }
 
-pub spec fn Plan.is_guarding(self) -> Bool {
-  @taste.is_wary and @min_depth == 2 and @max_depth == 2
+// Says that a plan avoids large captures, and looks at just a move and its reply, as easy's does.
+pub spec fn Plan.counts_costs(self) -> Bool {
+  @taste.avoids_large_captures and @min_depth == 2 and @max_depth == 2
 }
 
-// The risk that a wary player's score stands for.
-spec fn risk_in(score: Int) -> Int { max(careless - score, 0) }
+// The cost that a score stands for, or 0 if its line has no large capture.
+spec fn cost_in(score: Int) -> Int { max(large_capture_score - score, 0) }
 
-// Says that the second pass's scores are true to the moves' risks, and that it ends with the least.
-spec fn Search.ranks_by_risk(self) -> Bool {
+// Says that the second pass's scores are true to the moves' costs, and that it ends with the least.
+spec fn Search.ranks_by_cost(self) -> Bool {
   if @searched == 0 { return true }
-  if @searched >= 2 { return risks_least(@root(), @frames[0].favorite) }
-  @frames[0].has_least_risk() and if @top == 1 { @frames[0].has_worst_reply(@frames[1]) }
+  if @searched >= 2 { return costs_least(@root(), @frames[0].favorite) }
+  @frames[0].has_least_cost() and if @top == 1 { @frames[0].has_worst_reply(@frames[1]) }
 }
 
-// Says that the best move so far risks no more than its score says, and that any other that was
-// tried risks as much, or loses.
-spec fn Frame.has_least_risk(self) -> Bool {
-  (if -win < @alpha < win { risk(@board, @favorite) <= risk_in(@alpha) })
+// Says that the best move so far costs no more than its score says, and that any other that was
+// tried costs as much, or loses.
+spec fn Frame.has_least_cost(self) -> Bool {
+  (if -win < @alpha < win { move_cost(@board, @favorite) <= cost_in(@alpha) })
     and every column in 0..row_size {
       if @board.is_legal(column) and not @untried[column] {
-        risk(@board, column) >= risk_in(@alpha)
+        move_cost(@board, column) >= cost_in(@alpha)
           or can_force(@board.after(column), @board.turn.other(), 1)
       }
     }
@@ -86,9 +87,9 @@ spec fn Frame.has_least_risk(self) -> Bool {
 // Says that `next`'s score is for the worst of the replies that it has tried.
 spec fn Frame.has_worst_reply(self, next: Frame) -> Bool {
   next.alpha == win
-    or (risk_in(-next.alpha) <= risk(@board, @trying) and every reply in 0..row_size {
+    or (cost_in(-next.alpha) <= move_cost(@board, @trying) and every reply in 0..row_size {
       if next.board.is_legal(reply) and not next.untried[reply] {
-        reply_risk(@board, @trying, reply) <= risk_in(-next.alpha)
+        reply_cost(@board, @trying, reply) <= cost_in(-next.alpha)
           or next.board.after(reply).is_won_by(@board.turn)
       }
     })
@@ -120,17 +121,19 @@ proof fn capture_is_stored(board: Board, column: Column) {
   claim board.after(column).store(board.turn.other()) == board.store(board.turn.other())
 }
 
-// Once every reply to a move has been tried, its score covers its risk, unless it wins or loses.
-proof fn last_reply_settles_risk(frame: Frame, next: Frame) {
+// Once every reply to a move has been tried, its score covers its cost, unless it wins or loses.
+proof fn last_reply_settles_cost(frame: Frame, next: Frame) {
   require frame.leads_to(next)
     and frame.has_worst_reply(next)
     and next.is_sound(1, -win)
     and next.is_finished()
-  claim if -win < next.alpha < next.beta { risk(frame.board, frame.trying) <= risk_in(-next.alpha) }
+  claim if -win < next.alpha < next.beta {
+    move_cost(frame.board, frame.trying) <= cost_in(-next.alpha)
+  }
 
   prove every reply in 0..row_size {
     if -win < next.alpha < next.beta {
-      reply_risk(frame.board, frame.trying, reply) <= risk_in(-next.alpha)
+      reply_cost(frame.board, frame.trying, reply) <= cost_in(-next.alpha)
     }
   } by {
     losing_capture_is_forced(next.board, reply, next.favorite)
