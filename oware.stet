@@ -2,15 +2,20 @@
 //
 // The child owns pits 0 to 5, and the toy 6 to 11. Seeds are sown toward higher numbers, and from
 // 11 to 0.
+//
+// This file has what the firmware sees: the game, the ten calls and their claims.
 
 import ./src/board { Board, Column, Ending, Pits, Player, Refusal, pit_count, row_size }
 import ./src/forced { can_force, is_settled, shorter_wins_count }
+import ./src/large_capture { costs_least }
 import ./src/level { Level, hint_plan }
 import ./src/record { Record, Snapshot }
-import ./src/large_capture { costs_least }
 import ./src/search { Depth, Plan, Search, steps_add_up }
+import ./src/seen_win { SeenWin }
 import ./src/slots { NoGame, Write, is_safe_save, last_saved }
 import ./src/trace { Move, trace_move }
+
+part src/game_helpers, src/proofs/game_terms, src/proofs/game_laws
 
 must not panic
 
@@ -53,32 +58,6 @@ pub type Game {
   // not proved all the same, so each export that edits a game repeats them.
   claim every method { @keeps_settings_of(old self) }
   claim every pub method { @keeps_win_of(old self) }
-
-// A forced win that the toy has seen.
-data SeenWin {
-  // The most moves that it can take from the present board, counting both players'.
-  within: Depth,
-  // A search or the end of the game has shown that it's real. Otherwise it comes from a record,
-  // which could be forged. The toy looks for that one as for any other, but doesn't announce it.
-  is_confirmed: Bool,
-}
-
-fn SeenWin.from_search(search: Search) -> SeenWin? {
-  SeenWin { within: try search.win_within(), is_confirmed: true }
-}
-
-fn SeenWin.from_record(saved: Snapshot) -> SeenWin? {
-  SeenWin { within: try saved.win_within, is_confirmed: saved.board.is_over() }
-}
-
-// Returns what's left of a win once a move has led to `board`, or none if that shows it was forged.
-fn SeenWin.after_move(self, board: Board, level: Level) -> SeenWin? {
-  proved require @within > 0
-
-  within = @within - 1
-  if not level.could_see_win(board, within) { return none }
-  SeenWin { within, is_confirmed: @is_confirmed or board.is_over() }
-}
 
 // What there is to show between moves.
 pub data View {
@@ -323,257 +302,4 @@ export fn Game.resume(first: Record, second: Record) -> Game fails NoGame {
 
   saved = slots.load(first, second)
   Game.at(saved.board, saved.level, saved.luck, SeenWin.from_record(saved))
-}
-
-// Says that `move` is legal, and that it's a true account of how `before` became `after`.
-spec fn is_played(move: Move, before: Board, after: Board) -> Bool {
-  before.allows(move.from)
-    and after == before.after(move.from % row_size)
-    and before.becomes(move.from, after)
-    and move.leads(before, after)
-    and move.is_exact(before)
-}
-
-spec fn Game.keeps_settings_of(self, before: Game) -> Bool {
-  @level == before.level and @luck == before.luck
-}
-
-// Says that the toy is following a win that it can force. Only a forged record gives it any other.
-spec fn Game.has_real_win(self) -> Bool {
-  @win is some(win) and can_force(@board, :toy, win.within)
-}
-
-spec fn Game.has_unplayed_win(self) -> Bool {
-  @board.turn == :toy and @search is some(search) and search.has_seen_win()
-}
-
-// Says that the toy hasn't let go of a win that it had seen, and that a move has brought it closer.
-spec fn Game.keeps_win_of(self, before: Game) -> Bool {
-  earlier = before.win else return true
-  if not before.has_real_win() { return true }
-
-  @has_real_win()
-    and @win is some(now)
-    and (now.is_confirmed or not earlier.is_confirmed)
-    and if @board == before.board {
-      now.within == earlier.within
-    } else {
-      now.within < earlier.within
-    }
-}
-
-// Says that this is the game `before`, after `count` more steps of thinking.
-pub spec fn Game.is_after_steps(self, before: Game, count: Int) -> Bool {
-  @level == before.level
-    and @luck == before.luck
-    and @board == before.board
-    and @win == before.win
-    and if before.search is some(search) {
-      @search == search.after_steps(count)
-    } else {
-      @search is none
-    }
-}
-
-// How the next move should be thought about.
-spec fn Game.plan(self) -> Plan {
-  if @board.turn == :child { return hint_plan(@luck) }
-  plan = @level.plan(@luck)
-  Plan { ..plan, min_depth: max(plan.min_depth, @win?.within else 0) }
-}
-
-// Says that no thinking has been done on the next move.
-spec fn Game.is_fresh(self) -> Bool {
-  if not @board.is_over() { @search == Search.new(@board, @plan()) }
-}
-
-spec fn Game.is_following_long_win(self) -> Bool {
-  @level == :hardest and @board.turn == :toy and @win is not none
-}
-
-// The most steps that a move or a hint may take. These are README.md's numbers, and not the plans'.
-spec fn Game.step_limit(self) -> Int {
-  if @board.turn == :toy and @level == :beginner { return 9 }
-  if @board.has_one_move() { return 59 }
-  if @board.turn == :child { 20_000 } else if @level == :hardest { 200_000 } else { 59 }
-}
-
-spec fn Game.has_move_for(self, player: Player) -> Bool {
-  not @board.is_over() and @board.turn == player and @progress() != :no_move
-}
-
-fn Game.progress(self) -> Progress {
-  search = @search else return :done
-  if search.is_done() { :done } else if search.has_move() { :has_move } else { :no_move }
-}
-
-fn Game.snapshot(self) -> Snapshot {
-  claim result.level == @level and result.luck == @luck and result.board == @board
-  claim if @has_real_win() or not @has_unplayed_win() { result.win_within == @win?.within }
-  claim if @has_unplayed_win() {
-    result.win_within is some(moves) and can_force(@board, :toy, moves)
-  }
-
-  var win_within = @win?.within
-
-  // A win counts as soon as it's seen, before its first move is played. A quicker way to a win
-  // that's already known isn't worth a write, since the search finds the quickest first.
-  if @board.turn == :toy and @search is some(search) and search.win_within() is some(moves) {
-    win_within = max(@win?.within else 0, moves)
-    prove can_force(@board, :toy, moves)
-    proof shorter_wins_count(@board, :toy, max(@win?.within else 0, moves))
-  }
-
-  Snapshot { level: @level, luck: @luck, board: @board, win_within }
-}
-
-fn Game.at(board: Board, level: Level, luck: u32, win: SeenWin? = none) -> Game {
-  proved require if win is some(seen) {
-    level.could_see_win(board, seen.within)
-      and if seen.is_confirmed {
-        can_force(board, :toy, seen.within) and (level == :hardest or seen.within <= 1)
-      } else {
-        not board.is_over()
-      }
-  }
-
-  claim result.level == level and result.luck == luck
-  claim result.board == board and result.win == win and result.is_fresh()
-
-  if board.is_over() { return Game { level, luck, board, search: none, win } }
-
-  var plan = hint_plan(luck)
-  if board.turn == :toy {
-    plan = level.plan(luck)
-
-    // A win that was seen could be lost by thinking less this time, so the toy has no move until
-    // it has looked far enough to find that win again.
-    if win is some(seen) { plan.min_depth = max(plan.min_depth, seen.within) }
-  }
-
-  Game { level, luck, board, search: Search.new(board, plan), win }
-}
-
-// Returns the search, if it has a move for `player`.
-fn Game.ready_search(self, player: Player) -> read Search fails NoMove {
-  if @board.is_over() { fail :game_over }
-  if @board.turn != player { fail :wrong_turn }
-  if @search is some(search) and search.has_move() { search } else { fail :still_thinking }
-}
-
-// Returns the board that stopping would leave, if the toy would agree.
-fn Game.agreed_board(self) -> Board fails NoStop {
-  if @board.is_over() { fail :game_over }
-  if @board.turn != :child { fail :wrong_turn }
-  if not @board.can_stop() { fail :too_early }
-
-  // The toy is a good sport, but never gives up a win that it has seen. That goes for a recalled
-  // one too, or switching off and on would get the child out of it.
-  board = @board.stopped()
-  if @win is not none and not board.is_won_by(:toy) { fail :play_on }
-  board
-}
-
-fn Game.can_win_by_stopping(self) -> Bool {
-  board = @agreed_board() catch _ { return false }
-  board.is_won_by(:child)
-}
-
-// Plays a move for either player. `win` is the one that the toy has before that move.
-fn Game.advance(edit self, column: Column, win: SeenWin?) -> Move {
-  proved require @board.is_legal(column)
-  proved require if win is some(seen) { 1 <= seen.within <= @level.plan(@luck).max_depth }
-  proved require if win is some(seen) and seen.is_confirmed {
-    can_force(@board.after(column), :toy, seen.within - 1)
-  }
-
-  claim is_played(result, old @board, @board) and result.from == (old @board).turn.pit(column)
-  claim @board.turn != old @board.turn and @is_fresh()
-
-  // The win comes one move closer, and is only dropped if it's false.
-  claim if @win is some(now) {
-    win is some(seen)
-      and now.within == seen.within - 1
-      and (now.is_confirmed or not seen.is_confirmed)
-  } else if win is some(seen) {
-    not can_force(@board, :toy, seen.within - 1)
-  }
-
-  (move, board) = trace_move(@board, column)
-  self = Game.at(board, @level, @luck, win?.after_move(board, @level))
-  move
-}
-
-// However some thinking is sliced, it leaves the whole game the same, and so gives the same move.
-// This is only here to be proved.
-pub fn slicing_changes_nothing(game: Game, budgets: [u32], total: u32) -> Bool {
-  claim if budgets.sum() == total { result }
-
-  var sliced = copy game, whole = copy game
-  for done, budget in budgets {
-    invariant sliced.is_after_steps(game, budgets[..done].sum())
-
-    proof if game.search is some(search) { steps_add_up(search, budgets[..done].sum(), budget) }
-    _ = sliced.think(budget)
-  }
-
-  _ = whole.think(total)
-  sliced == whole
-}
-
-// However long a hint was thought about, the child's move leaves the whole game the same. This is
-// only here to be proved.
-pub fn hints_change_nothing(game: Game, budget: u32, pit: Int) -> Bool {
-  claim result
-
-  var helped = copy game, alone = copy game
-  _ = helped.think(budget)
-  _ = alone.play(pit) catch _ { return true }
-  _ = helped.play(pit) catch _ { return false }
-  helped == alone
-}
-
-// A hint says to stop exactly when asking to stop wins the game for the child. This is only here to
-// be proved.
-pub fn advice_finds_winning_stops(game: Game) -> Bool {
-  claim result
-
-  says_stop = (game.advice() == :stop) catch _ { false }
-  var asked = copy game
-  _ = asked.stop() catch _ { return not says_stop }
-  says_stop == (asked.view().child_store > asked.view().toy_store)
-}
-
-// Neither thinking about a hint nor switching off and on changes the answer to a request to stop,
-// or the game that it ends in. This is only here to be proved.
-pub fn nothing_sways_a_stop(game: Game, budget: u32, first: Record, second: Record) -> Bool {
-  claim if last_saved(first, second) == game.snapshot() { result }
-
-  var steady = copy game, other = Game.resume(first, second) catch _ { return false }
-  _ = other.think(budget)
-  kept = steady.stop() catch reason {
-    _ = other.stop() catch other_reason { return other_reason == reason }
-    return false
-  }
-
-  other_kept = other.stop() catch _ { return false }
-  other_kept == kept and other == steady
-}
-
-// What's true of a game that's resumed from slots where `game` was the last to be saved.
-pub proof fn resuming_carries_on(game: Game, first: Record, second: Record) {
-  require last_saved(first, second) == game.snapshot()
-
-  spec resumed = Game.resume(first, second)
-
-  claim resumed.board == game.board and resumed.keeps_settings_of(game)
-  claim resumed.view() == View { ..game.view(), toy_will_win: resumed.view().toy_will_win }
-  claim if game.board.is_over() { resumed == game }
-
-  // A win that the toy has seen is still there, and no further away.
-  claim if game.has_real_win() or game.has_unplayed_win() { resumed.has_real_win() }
-  claim if game.has_real_win() { resumed.win?.within == game.win?.within }
-
-  // Unless it has only just seen one, the thinking starts again exactly as it did before.
-  claim if game.has_real_win() or not game.has_unplayed_win() { resumed.plan() == game.plan() }
 }
