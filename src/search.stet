@@ -7,7 +7,7 @@ import ./forced { can_force, is_settled, shorter_wins_count }
 import ./large_capture { costs_least, move_cost, reply_cost, seeds_captured }
 import ./score { Lean, Score, Taste, large_capture_score, may_capture, win }
 
-part proofs/search
+part proofs/search_wins, proofs/search_costs, proofs/search_slices, proofs/search_finishing
 
 must not panic
 
