@@ -84,11 +84,6 @@ pub fn capture(edit pits: Pits, last: Pit, victim: Player) -> Int {
     pits[pit] == if is_captured(old pits, last, victim, pit) { 0 } else { old pits[pit] }
   }
 
-  claim every pit in 0..pit_count {
-    pits[pit] == old pits[pit]
-      or (pits[pit] == 0 and owner(pit) == victim and old pits[pit] is 2 | 3)
-  }
-
   claim if row_seeds(old pits, victim) > 0 { row_seeds(pits, victim) > 0 }
 
   if owner(last) != victim { return 0 }

@@ -16,8 +16,8 @@ pub const deepest = 32
 
 pub type Depth = u8 where it <= deepest
 
-// A Column that's stored in a byte.
-type Slot = u8 where it < row_size
+// A Column that's stored in a byte, to keep a frame small.
+type ColumnByte = u8 where it < row_size
 
 // How hard to think. A search always looks `min_depth` moves ahead. It then goes on until it has
 // looked `max_depth` ahead, or has taken `allowance` steps in all.
@@ -28,10 +28,10 @@ data Frame {
   board: Board,
   untried: [Bool; row_size],
   // The move that's being tried. It stays in `untried` until it has a score.
-  trying: Slot,
+  trying: ColumnByte,
   // The move that last raised `alpha` at this depth, on this board or an earlier one. What was good
   // there is often good here, so it's tried first.
-  favorite: Slot,
+  favorite: ColumnByte,
   // The mover can already get this score.
   alpha: Score,
   // The other player won't come here if the mover can get this score.
