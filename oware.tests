@@ -1,7 +1,7 @@
 import random
-import ./src/board { legal_moves, odd_board, random_move, set_up }
+import ./src/board { legal_moves, random_move, set_up }
+import ./src/drawn_boards { board_near_end, odd_board }
 import ./src/record { flipped, forged, record_size }
-import ./src/search { board_near_end }
 import ./src/slots { Memory, Slot }
 
 fn Game.think_it_through(edit self) { expect @think(u32.max_value()).progress == :done }

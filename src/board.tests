@@ -1,4 +1,5 @@
 import random
+import ./drawn_boards { odd_board }
 
 fn sown(take pits: Pits, from: Pit) -> Pits {
   sow(edit pits, from)
@@ -57,41 +58,6 @@ pub fn legal_moves(board: Board) -> List<Column> {
 
 pub fn random_move(board: Board, edit rng: random.Rng) -> Column {
   rng.choice(legal_moves(board)) else panic("a game that isn't over has a legal move")
-}
-
-// Sets up the toy's turn with a heap in each row, and few other seeds. Sowing a heap moves many
-// seeds between the rows, and the player may have little else to play.
-pub fn heaped_board(edit rng: random.Rng) -> Board {
-  loop {
-    var pits: Pits = [0; pit_count]
-    for player in Player.all {
-      for _ in 0..rng.below(6) { pits[player.pit(rng.below(row_size))] += 1 }
-      pits[player.pit(rng.below(row_size))] += u8(6 + rng.below(30))
-    }
-
-    stored = seed_count - row_seeds(pits, :child) - row_seeds(pits, :toy)
-    child_store = rng.below(25)
-    if 0 <= stored - child_store <= 24 { return set_up(pits, u8(child_store), :toy) }
-  }
-}
-
-// Sets up a game of a kind that random play seldom reaches, such as one with a large heap, a row of
-// ones and twos, an empty row, or a long time since the last capture.
-pub fn odd_board(edit rng: random.Rng, turn: Player) -> Board {
-  loop {
-    var pits: Pits = [0; pit_count]
-    for player in Player.all {
-      most = rng.below(4)
-      for column in 0..row_size { pits[player.pit(column)] = u8(max(most - rng.below(2), 0)) }
-    }
-
-    pits[rng.below(pit_count)] += u8(rng.below(if rng.chance(0.5) { 36 } else { 7 }))
-    stored = seed_count - row_seeds(pits, :child) - row_seeds(pits, :toy)
-    child_store = rng.below(25)
-    if 0 <= stored - child_store <= 24 and playable(pits, turn).has(true) {
-      return set_up(pits, u8(child_store), turn, u8(min(rng.below(80), 59)))
-    }
-  }
 }
 
 test "a pit is refused with the reason" {

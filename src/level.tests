@@ -1,10 +1,9 @@
 import random
 import /oware { Game, game_after }
-import ./board {
-  Board, Column, Pits, Player, heaped_board, legal_moves, odd_board, random_move, set_up,
-}
+import ./board { Board, Column, Player, legal_moves, random_move, set_up }
+import ./drawn_boards { board_near_end, exposed_board, heaped_board, odd_board, starving_board }
 import ./record { Record, record_size }
-import ./search { Search, board_near_end }
+import ./search { Search }
 import ./trace { trace_move }
 
 fn choose(board: Board, level: Level, luck: u32) -> Column {
@@ -242,25 +241,6 @@ fn cost(board: Board, column: Column) -> Int {
   best_haul(board.after(column)) - haul(board, column)
 }
 
-// Sets up the toy's turn with a row that's mostly open to capture. Either row may have a heap.
-fn exposed_board(edit rng: random.Rng) -> Board {
-  loop {
-    var pits: Pits = [0; 12]
-    for column in 0..6 {
-      pits[column] = u8(if rng.chance(0.5) { 8 + rng.below(4) - column } else { rng.below(3) })
-      pits[column + 6] = u8(rng.below(3))
-    }
-
-    for _ in 0..rng.below(3) { pits[rng.below(12)] += 11 }
-    child_store = rng.below(25)
-    toy_store = 48 - child_store - pits.sum(seeds => Int(seeds))
-    if 0 <= toy_store <= 24
-        and Board.of(pits, [u8(child_store), u8(toy_store)], :toy, 0, none) is some(board) {
-      return board
-    }
-  }
-}
-
 test "when every move allows a large capture or loses, the easy level's costs least" {
   var rng = random.new(1), choices = 0
   for luck in 0..30_000 {
@@ -296,25 +276,6 @@ test "the easy level doesn't give a large capture away for a draw" {
 
   game = game_after(:easy, 5380, "535204354250434514")
   expect Player.toy.pit(toy_move(edit game)) is 6 | 7
-}
-
-// Sets up the toy's turn in a close game where the child has little but their last pit. Sowing that
-// can leave a row that the toy can't feed, so a capture can end the game with any result.
-fn starving_board(edit rng: random.Rng) -> Board {
-  loop {
-    var pits: Pits = [0; 12]
-    for pit in 0..rng.below(3) { pits[pit] = u8(1 + rng.below(2)) }
-    pits[5] = u8(1 + rng.below(6))
-    for pit in 6..12 { pits[pit] = u8(rng.below(3)) }
-    pits[6 + rng.below(6)] += u8(rng.below(5))
-
-    child_store = 15 + rng.below(10)
-    toy_store = 48 - child_store - pits.sum(seeds => Int(seeds))
-    if 0 <= toy_store <= 24
-        and Board.of(pits, [u8(child_store), u8(toy_store)], :toy, 0, none) is some(board) {
-      return board
-    }
-  }
 }
 
 test "where a capture can end the game, the easy level takes a win, or else gives up least" {

@@ -1,5 +1,6 @@
 import random
-import ./board { odd_board, random_move, set_up }
+import ./board { random_move, set_up }
+import ./drawn_boards { odd_board }
 
 // A record as README.md gives it: number 9, on the hardest level, with the toy to move and to win
 // within 7 moves.

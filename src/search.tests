@@ -1,17 +1,6 @@
-import random
-import ./board { legal_moves, random_move, set_up }
+import ./board { legal_moves, set_up }
+import ./drawn_boards { board_near_end }
 import ./score { score }
-
-// Plays a random game, and returns the board from `moves_back` moves before its last.
-pub fn board_near_end(seed: u32, moves_back: Int) -> Board {
-  var rng = random.new(seed), boards = List<Board>(), board = Board.new(:child)
-  while not board.is_over() {
-    boards.push(board)
-    board = board.after(random_move(board, edit rng))
-  }
-
-  boards[max(boards.size - 1 - moves_back, 0)]
-}
 
 // The plain version, which prunes nothing and never pauses. It scores a move for the player who
 // makes it. The searcher was to move at `start`, and `lean` is for their first move.
