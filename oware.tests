@@ -1,10 +1,18 @@
 import random
-import ./src/board { legal_moves, random_move, set_up }
+import ./src/board { capture_at_5, legal_moves, random_move, set_up }
 import ./src/drawn_boards { board_near_end, odd_board }
 import ./src/record { flipped, forged, record_size }
 import ./src/slots { Memory, Slot }
 
 fn Game.think_it_through(edit self) { expect @think(u32.max_value()).progress == :done }
+
+// Thinks until there's a move to use, and not a step longer.
+fn Game.hurry(edit self) { @hurry_in_slices(_ => 1) }
+
+// Thinks in slices until there's a move to use. `next_budget` is called before each one.
+fn Game.hurry_in_slices(edit self, next_budget: fn(Game) -> u32) {
+  while @think(next_budget(self)).progress == :no_move {}
+}
 
 test "the child moves, and the toy thinks and replies" {
   var game = Game.new(each(Level.all), :child, 7)
@@ -27,7 +35,7 @@ test "the view gives the level" (level: Level) {
 }
 
 test "the view counts the moves since the last capture" {
-  var game = Game.at(set_up([3, 0, 0, 0, 0, 1, 1, 0, 0, 0, 0, 9], 15, :child, 7), :easy, 0)
+  var game = Game.at(set_up(capture_at_5, 15, :child, 7), :easy, 0)
   expect game.view().quiet_moves == 7
 
   (pit, count) = each((0, 8), (5, 0))
@@ -44,7 +52,7 @@ test "a move that's refused changes nothing" (pit: Int) {
 }
 
 test "a game that's over shows its result, and takes no more moves" {
-  var game = Game.at(set_up([3, 0, 0, 0, 0, 1, 1, 0, 0, 0, 0, 9], 23, :child), :hardest, 0)
+  var game = Game.at(set_up(capture_at_5, 23, :child), :hardest, 0)
   _ = game.play(5)
   view = game.view()
   expect view.ending == :majority and view.child_store == 28 and view.toy_store == 20
@@ -60,7 +68,7 @@ test "one move laps the board, captures and ends the game" {
   expect before.pits == [0, 1, 0, 0, 0, 0, 5, 4, 0, 1, 1, 13]
   expect before.child_store == 3 and before.toy_store == 20
 
-  move = game.answer()
+  move = toy_move(edit game)
   expect move.from == 11 and move.path[..move.seeds] == [0, 1, 2, 3, 4, 5, 6, 7, 8, 9, 10, 0, 1]
   expect move.captured == [2, 3, 0, 0, 0, 0, 0, 0, 0, 0, 0, 0]
   expect move.swept == [0, 0, 1, 1, 1, 1, 6, 5, 1, 2, 2, 0]
@@ -147,7 +155,7 @@ fn expect_toy_wins(before: Game, moves: Int, has_power_cuts: Bool = false) {
     }
   } else {
     var next = copy game
-    while next.think(1).progress == :no_move {}
+    next.hurry()
     _ = next.reply()
     expect_toy_wins(next, moves - 1, has_power_cuts)
   }
@@ -234,16 +242,17 @@ fn Game.after_power_cut(self) -> Game {
 pub fn game_after(level: Level, luck: u32, pits: Str) -> Game {
   var game = Game.new(level, :child, luck)
   for digit in pits.bytes {
-    if game.board.turn == :toy { _ = game.answer() }
+    if game.board.turn == :toy { _ = toy_move(edit game) }
     _ = game.play(digit - '0')
   }
 
   game
 }
 
-fn Game.answer(edit self) -> Move {
-  @think_it_through()
-  @reply()
+// Lets the toy think until it's done, as firmware would, and plays its move.
+pub fn toy_move(edit game: Game) -> Move {
+  game.think_it_through()
+  game.reply()
 }
 
 const opened: Pits = [4, 4, 0, 5, 5, 5, 5, 4, 4, 4, 4, 4]
@@ -301,7 +310,7 @@ test "resuming says why there's no game" {
 
 test "the count of moves without a capture is kept, and so is the ending" {
   var game = game_after(:easy, 7, "1500004502530323003021200350325132031")
-  _ = game.answer()
+  _ = toy_move(edit game)
   expect game.board == set_up([1, 1, 2, 1, 21, 3, 1, 2, 1, 12, 1, 0], 2, :child, 59)
 
   game = game.after_power_cut()
@@ -320,14 +329,17 @@ test "a win is kept from before its first move, through a power cut at every mov
   expect game.view().pits == [1, 1, 1, 0, 0, 2, 1, 4, 2, 4, 14, 11]
   memory.keep(game)
   var forgetful = memory.resume()
-  while forgetful.think(1).progress == :no_move {}
+  forgetful.hurry()
   expect forgetful.reply().from == 10
 
   expect game.think(u32.max_value()) == Thought { steps: 1394, progress: :done }
   memory.keep(game)
   game = memory.resume()
-  expect memory.save(game) is none
-  while game.think(1).progress == :no_move { expect memory.save(game) is none }
+  game.hurry_in_slices(thinking => {
+    expect memory.save(thinking) is none
+    1
+  })
+
   expect memory.save(game) is none
   expect game.reply().from == 9
   expect_toy_wins(game, game.win?.within else panic("it has seen a win"), has_power_cuts: true)
@@ -371,7 +383,7 @@ test "a forged win is never announced, and play stays legal" (seed: u32, first: 
     if game.board.turn == :child {
       _ = game.play(random_move(game.board, edit rng))
     } else {
-      while game.think(1).progress == :no_move {}
+      game.hurry()
       expect game.view().playable[game.reply().from]
     }
 
@@ -383,7 +395,7 @@ test "a forged win is never announced, and play stays legal" (seed: u32, first: 
 
 test "a forged win doesn't stop the child from winning, or the result from being saved" {
   var memory = Memory {}
-  memory.keep(Game.at(set_up([3, 0, 0, 0, 0, 1, 1, 0, 0, 0, 0, 9], 23, :child), :hardest, 0))
+  memory.keep(Game.at(set_up(capture_at_5, 23, :child), :hardest, 0))
   memory.first = forged(memory.first, 24, each(1, 31))
 
   var game = memory.resume()
@@ -423,7 +435,7 @@ test "a forged win is dropped once a move disproves it" {
 
   _ = game.play(2)
   expect game.saved_win() == 255
-  expect game.answer().from == 11
+  expect toy_move(edit game).from == 11
   expect game.advice() == :stop
   _ = game.stop()
   expect game.view().child_store == 31 and game.view().toy_store == 17
@@ -437,14 +449,14 @@ test "a real win that's seen after a shorter one was forged is saved" {
   var game = memory.resume()
   game.think_it_through()
   game = game.after_power_cut()
-  while game.think(1).progress == :no_move {}
+  game.hurry()
   expect game.reply().from == 9 and game.view().toy_will_win
 }
 
 // Plays the child's pits, and lets the toy reply to them all.
 fn childs_turn_after(level: Level, luck: u32, pits: Str) -> Game {
   var game = game_after(level, luck, pits)
-  _ = game.answer()
+  _ = toy_move(edit game)
   game
 }
 
@@ -472,7 +484,7 @@ test "the child may stop on their own turn, after 20 moves with no capture" {
   _ = game.play(4)
   game.expect_no_stop(:wrong_turn)
 
-  _ = game.answer()
+  _ = toy_move(edit game)
   expect game.view().quiet_moves == 21
   expect game.stop() == [0, 0, 0, 0, 0, 2, 0, 0, 2, 2, 0, 4]
   game.expect_view([0; 12], 26, 22, quiet_moves: 21)
@@ -504,7 +516,7 @@ test "it's too early to stop with 13 seeds in the pits" {
 test "a game that's over comes before the wrong turn, and that before too early" {
   Game.new(each(Level.all), :toy, 0).expect_no_stop(:wrong_turn)
 
-  var game = Game.at(set_up([3, 0, 0, 0, 0, 1, 1, 0, 0, 0, 0, 9], 23, :child), :easy, 0)
+  var game = Game.at(set_up(capture_at_5, 23, :child), :easy, 0)
   _ = game.play(5)
   expect game.view().turn == :toy
   game.expect_no_stop(:game_over)
@@ -582,7 +594,7 @@ test "on odd boards, a stop is fair and no power cut changes it" (level: Level, 
   var rng = random.new(seed), game = Game.at(odd_board(edit rng, :toy), level, seed)
   while not game.board.is_over() {
     if game.board.turn == :toy {
-      while game.think(300).progress == :no_move {}
+      game.hurry_in_slices(_ => 300)
       _ = game.reply()
       continue
     }
@@ -608,7 +620,7 @@ test "the hint is to stop in a won game, and older firmware still gets a pit" {
   var game = each(copy start, start.after_power_cut())
   expect game.advice() == :stop
   expect game.hint() fails :still_thinking
-  while game.think(1).progress == :no_move {}
+  game.hurry()
   expect game.advice() == :stop
   game.think_it_through()
   expect game.advice() == :stop and game.hint() == 1
@@ -638,7 +650,7 @@ test "the hint is a pit until it's late enough to stop" {
   _ = game.play(4)
   expect game.advice() fails :wrong_turn
 
-  _ = game.answer()
+  _ = toy_move(edit game)
   expect game.advice() == :stop
   _ = game.stop()
   game.expect_view([0; 12], 26, 22, quiet_moves: 21)
@@ -651,7 +663,7 @@ test "a hint says to stop just when that wins, however it's hurried or resumed" 
     var game = Game.at(odd_board(edit rng, :toy), level, u32(luck))
     while not game.board.is_over() {
       if rng.chance(0.2) { game = game.after_power_cut() }
-      while game.think(u32(rng.below(100))).progress == :no_move {}
+      game.hurry_in_slices(_ => u32(rng.below(100)))
       if game.board.turn == :toy {
         _ = game.reply()
         continue
@@ -692,7 +704,7 @@ test "reading a worn slot back shows that its save didn't take" {
   expect memory.save(game)?.slot == :first
   expect memory.keep_and_check(game, stuck)
 
-  _ = game.answer()
+  _ = toy_move(edit game)
   expect memory.save(game)?.slot == :second
   expect memory.keep_and_check(game, stuck) == (stuck is none)
 }

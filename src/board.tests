@@ -47,6 +47,10 @@ pub fn set_up(pits: Pits, child_store: u8, turn: Player, quiet_moves: u8 = 0) ->
   Board { pits, stores: [child_store, u8(toy_store)], turn, quiet_moves, ending: none }
 }
 
+// The child has two moves. Pit 5 captures 2 seeds, which wins if they have 23, and pit 0 captures
+// nothing.
+pub const capture_at_5: Pits = [3, 0, 0, 0, 0, 1, 1, 0, 0, 0, 0, 9]
+
 pub fn legal_moves(board: Board) -> List<Column> {
   var moves = List<Column>()
   for column in 0..row_size {
@@ -81,10 +85,9 @@ test "a player who can't feed the other keeps what's left" {
 }
 
 test "a 25th seed wins, and a 24th doesn't" {
-  pits: Pits = [3, 0, 0, 0, 0, 1, 1, 0, 0, 0, 0, 9]
-  won = set_up(pits, 23, :child).after(5)
+  won = set_up(capture_at_5, 23, :child).after(5)
   expect won.ending == :majority and won.stores == [28, 20] and won.is_won_by(:child)
-  expect not set_up(pits, 22, :child).after(5).is_over()
+  expect not set_up(capture_at_5, 22, :child).after(5).is_over()
 }
 
 test "two seeds that chase each other end in a draw, on the 60th move" {
@@ -99,7 +102,7 @@ test "two seeds that chase each other end in a draw, on the 60th move" {
 }
 
 test "a capture on the 60th move keeps the game going" {
-  board = set_up([3, 0, 0, 0, 0, 1, 1, 0, 0, 0, 0, 9], 15, :child, 59)
+  board = set_up(capture_at_5, 15, :child, 59)
   expect board.after(5).quiet_moves == 0 and not board.after(5).is_over()
   expect board.after(0).ending == :endless
 }

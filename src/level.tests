@@ -1,5 +1,5 @@
 import random
-import /oware { Game, game_after }
+import /oware { Game, game_after, toy_move }
 import ./board { Board, Column, Player, legal_moves, random_move, set_up }
 import ./drawn_boards { board_near_end, exposed_board, heaped_board, odd_board, starving_board }
 import ./record { Record, record_size }
@@ -40,12 +40,6 @@ fn Child.choose(self, board: Board, edit rng: random.Rng) -> Column {
   best else panic("a game that isn't over has a legal move")
 }
 
-// Lets the toy think until it's done, as firmware would, and returns the column that it plays.
-fn toy_move(edit game: Game) -> Column {
-  _ = game.think(u32.max_value())
-  game.reply().from % 6
-}
-
 // Returns how many games the child wins. They take turns to go first.
 fn child_wins(child: Child, level: Level, games: Int) -> Int {
   var wins = 0
@@ -53,13 +47,13 @@ fn child_wins(child: Child, level: Level, games: Int) -> Int {
     first: Player = if luck % 2 == 0 { :child } else { :toy }
     var rng = random.new(luck), game = Game.new(level, first, u32(luck)), board = Board.new(first)
     while not board.is_over() {
-      column = if board.turn == :toy {
+      move = if board.turn == :toy {
         toy_move(edit game)
       } else {
-        game.play(child.choose(board, edit rng)).from
+        game.play(child.choose(board, edit rng))
       }
 
-      board = board.after(column)
+      board = board.after(move.from % 6)
     }
 
     if game.view().child_store > 24 { wins += 1 }
@@ -87,10 +81,10 @@ test "the hardest level beats a careful child" { expect child_wins(:careful, :ha
 
 test "the toy doesn't always open with the same move" {
   level = each(Level.all)
-  var openings = Set<Column>()
+  var openings = Set<u8>()
   for luck in 0..8 {
     var game = Game.new(level, :toy, u32(luck))
-    openings.add(toy_move(edit game))
+    openings.add(toy_move(edit game).from)
   }
 
   expect openings.size > 1
@@ -224,7 +218,7 @@ test "the easy level never walks past a capture, except to guard or to settle th
 test "when every move allows a large capture, the easy level doesn't walk past its own" {
   (luck, pits) = each((41798, "01522332105"), (11747, "35103032313"))
   var game = game_after(:easy, u32(luck), pits)
-  expect Player.toy.pit(toy_move(edit game)) == 11
+  expect toy_move(edit game).from == 11
 }
 
 test "when every move allows a large capture, the easy level doesn't take 2 to give 4 more" {
@@ -234,7 +228,7 @@ test "when every move allows a large capture, the easy level doesn't take 2 to g
   ]
   var game = Game.resume(record, [0xff; record_size])
   expect game.view().pits == [1, 4, 4, 4, 5, 6, 2, 2, 1, 1, 2, 2]
-  expect Player.toy.pit(toy_move(edit game)) == 9
+  expect toy_move(edit game).from == 9
 }
 
 fn cost(board: Board, column: Column) -> Int {
@@ -266,16 +260,16 @@ test "the easy level breaks a tie in cost the same way each time" {
   expect view.pits == board.pits and view.child_store == 0 and view.toy_store == 9
   expect legal_moves(board).all(column => is_careless(board, column))
   expect legal_moves(board).map(column => cost(board, column)) == [2, 2, 4]
-  expect Player.toy.pit(toy_move(edit game)) == 7
+  expect toy_move(edit game).from == 7
 }
 
 test "the easy level doesn't give a large capture away for a draw" {
   var game = game_after(:easy, 80027, "301423450541354242544231421234")
   expect game.view().pits == [0, 0, 0, 0, 0, 6, 2, 1, 0, 0, 2, 2]
-  expect Player.toy.pit(toy_move(edit game)) is 10 | 11
+  expect toy_move(edit game).from is 10 | 11
 
   game = game_after(:easy, 5380, "535204354250434514")
-  expect Player.toy.pit(toy_move(edit game)) is 6 | 7
+  expect toy_move(edit game).from is 6 | 7
 }
 
 test "where a capture can end the game, the easy level takes a win, or else gives up least" {

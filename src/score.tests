@@ -1,4 +1,4 @@
-import ./board { set_up }
+import ./board { capture_at_5, set_up }
 
 test "a lead counts for the mover, and against the other player" {
   expect score(Board.new(each(:child, :toy)), 0) == 0
@@ -8,7 +8,7 @@ test "a lead counts for the mover, and against the other player" {
 }
 
 test "no lean hides a win, a loss or a draw" (lean: Lean) {
-  expect score(set_up([3, 0, 0, 0, 0, 1, 1, 0, 0, 0, 0, 9], 23, :child).after(5), lean) == -win
+  expect score(set_up(capture_at_5, 23, :child).after(5), lean) == -win
   expect score(set_up([0, 0, 0, 0, 0, 1, 0, 2, 1, 0, 0, 0], 22, :child).after(5), lean) == win
   expect score(set_up([0, 0, 0, 0, 0, 1, 0, 0, 0, 0, 0, 0], 24, :child).after(5), lean) == 0
 }

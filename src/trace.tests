@@ -1,4 +1,4 @@
-import ./board { set_up }
+import ./board { capture_at_5, set_up }
 
 test "a trace has each seed's pit, and what was captured" {
   (move, _) = trace_move(set_up([1, 0, 0, 0, 0, 3, 4, 1, 2, 0, 0, 1], 18, :child), 5)
@@ -17,7 +17,7 @@ test "a path has room for every seed" {
 }
 
 test "the last move shows the rest of the seeds going home" {
-  (move, _) = trace_move(set_up([3, 0, 0, 0, 0, 1, 1, 0, 0, 0, 0, 9], 23, :child), 5)
+  (move, _) = trace_move(set_up(capture_at_5, 23, :child), 5)
   expect move.captured == [0, 0, 0, 0, 0, 0, 2, 0, 0, 0, 0, 0]
   expect move.swept == [3, 0, 0, 0, 0, 0, 0, 0, 0, 0, 0, 9]
 }
