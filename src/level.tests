@@ -22,6 +22,8 @@ fn best_haul(board: Board) -> Int {
   legal_moves(board).map(column => haul(board, column)).max() else 0
 }
 
+// ---- How strong each level is ----
+
 // Simulated children. One plays at random, one spots a capture half of the time, one always does,
 // and one also looks at the toy's reply.
 type Child = aimless | dreamy | eager | careful
@@ -97,6 +99,8 @@ test "every level takes a win that's one move away" (seed: u32, level: Level) {
   }
 }
 
+// ---- The beginner's captures ----
+
 // The beginner may pass up a capture for a move that ends the game, or if capturing would end it.
 fn expect_beginner_captures(board: Board, luck: u32) {
   if legal_moves(board)
@@ -120,6 +124,102 @@ test "the beginner takes a capture even if that sows 18 seeds into the child's r
   for luck in 0..200 { expect choose(board, :beginner, u32(luck)) == 5 }
 }
 
+// ---- Easy's rule for large captures ----
+
+fn is_winning(board: Board, column: Column) -> Bool {
+  next = board.after(column)
+  if next.is_over() { return next.is_won_by(board.turn) }
+  legal_moves(next).all(reply => next.after(reply).is_won_by(board.turn))
+}
+
+fn can_win(board: Board) -> Bool { legal_moves(board).any(column => is_winning(board, column)) }
+
+fn is_losing(board: Board, column: Column) -> Bool {
+  next = board.after(column)
+  next.is_won_by(next.turn)
+    or legal_moves(next).any(reply => next.after(reply).is_won_by(next.turn))
+}
+
+fn moves_that_dont_lose(board: Board) -> List<Column> {
+  legal_moves(board).filter(column => not is_losing(board, column))
+}
+
+// Says that the child can reply with a capture of more than 5 seeds, and more than the move took
+// itself, whether or not that ends the game.
+fn allows_large_capture(board: Board, column: Column) -> Bool {
+  best_haul(board.after(column)) > max(5, haul(board, column))
+}
+
+fn cost(board: Board, column: Column) -> Int {
+  best_haul(board.after(column)) - haul(board, column)
+}
+
+fn is_safe(board: Board, column: Column) -> Bool {
+  not is_losing(board, column) and not allows_large_capture(board, column)
+}
+
+// Returns, for each reply to a move, whether it ends the game.
+fn endings_after(board: Board, column: Column) -> List<Bool> {
+  next = board.after(column)
+  if next.is_over() { [true] } else { legal_moves(next).map(reply => next.after(reply).is_over()) }
+}
+
+// Easy's rule, as README.md words it. It takes a win if it sees one. Otherwise it only loses if
+// every move does, and only allows a large capture if every move allows one or loses. Then it plays
+// one that costs least, of those that don't lose.
+fn expect_easy_rule(board: Board, luck: u32) {
+  chosen = choose(board, :easy, luck)
+  if can_win(board) {
+    expect is_winning(board, chosen)
+    return
+  }
+
+  for other in moves_that_dont_lose(board) {
+    expect not is_losing(board, chosen)
+    if allows_large_capture(board, chosen) {
+      expect allows_large_capture(board, other) and cost(board, chosen) <= cost(board, other)
+    }
+  }
+}
+
+test "the easy level keeps its rule in random games, on odd boards and with heaps" {
+  var rng = random.new(1)
+  for seed in 0..2000 {
+    expect_easy_rule(board_near_end(u32(seed), seed % 60), u32(seed))
+    expect_easy_rule(odd_board(edit rng, :toy), u32(seed))
+    expect_easy_rule(heaped_board(edit rng), u32(seed))
+  }
+}
+
+test "the easy level keeps its rule where no move is safe" {
+  var rng = random.new(1), unequal_costs = 0
+  for luck in 0..30_000 {
+    board = exposed_board(edit rng)
+    if legal_moves(board).any(column => is_safe(board, column)) { continue }
+
+    expect_easy_rule(board, u32(luck))
+    costs = moves_that_dont_lose(board).map(column => cost(board, column))
+    if costs.min() != costs.max() { unequal_costs += 1 }
+  }
+
+  expect unequal_costs >= 500
+}
+
+test "the easy level keeps its rule where a capture can end the game" {
+  var rng = random.new(1), large_draws = 0
+  for luck in 0..60_000 {
+    board = starving_board(edit rng)
+    expect_easy_rule(board, u32(luck))
+    if can_win(board) { continue }
+
+    large_draws += moves_that_dont_lose(board).count(
+      column => allows_large_capture(board, column) and endings_after(board, column).has(true)
+    )
+  }
+
+  expect large_draws >= 100
+}
+
 test "the easy level leaves a small capture, but not a large one" {
   luck = u32(each(0..8))
 
@@ -141,80 +241,6 @@ test "the easy level doesn't take 2 seeds if that gives 9 away" {
   }
 }
 
-fn is_winning(board: Board, column: Column) -> Bool {
-  next = board.after(column)
-  if next.is_over() { return next.is_won_by(board.turn) }
-  legal_moves(next).all(reply => next.after(reply).is_won_by(board.turn))
-}
-
-fn is_losing(board: Board, column: Column) -> Bool {
-  next = board.after(column)
-  next.is_won_by(next.turn)
-    or legal_moves(next).any(reply => next.after(reply).is_won_by(next.turn))
-}
-
-// Says that a move loses, or allows a large capture. That's one of more than 5 seeds, and more than
-// the move took itself, whether or not it ends the game.
-fn is_careless(board: Board, column: Column) -> Bool {
-  is_losing(board, column) or best_haul(board.after(column)) > max(5, haul(board, column))
-}
-
-fn expect_easy_guards(board: Board, luck: u32) {
-  if legal_moves(board).any(column => not is_careless(board, column)) {
-    chosen = choose(board, :easy, luck)
-    expect not is_careless(board, chosen) or is_winning(board, chosen)
-  }
-}
-
-test "the easy level only allows a large capture or a loss if every move does" {
-  var rng = random.new(1)
-  for seed in 0..2000 {
-    expect_easy_guards(board_near_end(u32(seed), seed % 60), u32(seed))
-    expect_easy_guards(odd_board(edit rng, :toy), u32(seed))
-    expect_easy_guards(heaped_board(edit rng), u32(seed))
-  }
-}
-
-test "the easy level takes a free capture even if that sows a heap into the child's row" {
-  board = set_up([0, 0, 0, 0, 13, 0, 2, 4, 0, 0, 13, 4], 5, :toy)
-  expect haul(board, 4) == 2 and best_haul(board.after(4)) == 0
-  for luck in 0..200 { expect haul(board, choose(board, :easy, u32(luck))) > 0 }
-}
-
-// A search of boards found none that needs more greed than this one.
-test "the easy level takes a capture even if that also spares the child from sowing a heap" {
-  board = set_up([0, 0, 0, 0, 16, 0, 4, 1, 1, 1, 0, 17], 4, :toy)
-  for luck in 0..200 { expect haul(board, choose(board, :easy, u32(luck))) > 0 }
-}
-
-// Returns, for each reply to a move, whether it ends the game.
-fn endings_after(board: Board, column: Column) -> List<Bool> {
-  next = board.after(column)
-  if next.is_over() { [true] } else { legal_moves(next).map(reply => next.after(reply).is_over()) }
-}
-
-// Like the beginner, the easy level may pass up a capture for a move that's sure to end the game,
-// or if capturing could end it.
-fn expect_easy_captures(board: Board, luck: u32) {
-  if legal_moves(board).any(
-    column => haul(board, column) > 0
-      and not is_careless(board, column)
-      and not endings_after(board, column).has(true)
-  ) {
-    chosen = choose(board, :easy, luck)
-    expect haul(board, chosen) > 0 or not endings_after(board, chosen).has(false)
-  }
-}
-
-test "the easy level never walks past a capture, except to guard or to settle the game" {
-  var rng = random.new(1)
-  for seed in 0..2000 {
-    expect_easy_captures(board_near_end(u32(seed), seed % 60), u32(seed))
-    expect_easy_captures(odd_board(edit rng, :toy), u32(seed))
-    for _ in 0..10 { expect_easy_captures(heaped_board(edit rng), u32(seed)) }
-  }
-}
-
 test "when every move allows a large capture, the easy level doesn't walk past its own" {
   (luck, pits) = each((41798, "01522332105"), (11747, "35103032313"))
   var game = game_after(:easy, u32(luck), pits)
@@ -231,34 +257,12 @@ test "when every move allows a large capture, the easy level doesn't take 2 to g
   expect toy_move(edit game).from == 9
 }
 
-fn cost(board: Board, column: Column) -> Int {
-  best_haul(board.after(column)) - haul(board, column)
-}
-
-test "when every move allows a large capture or loses, the easy level's costs least" {
-  var rng = random.new(1), choices = 0
-  for luck in 0..30_000 {
-    board = exposed_board(edit rng)
-    if not legal_moves(board).all(column => is_careless(board, column)) { continue }
-    costs = legal_moves(board)
-      .filter(column => not is_losing(board, column))
-      .map(column => cost(board, column))
-    if costs.is_empty() { continue }
-
-    chosen = choose(board, :easy, u32(luck))
-    expect not is_losing(board, chosen) and cost(board, chosen) == costs.min()
-    if costs.min() != costs.max() { choices += 1 }
-  }
-
-  expect choices >= 500
-}
-
 test "the easy level breaks a tie in cost the same way each time" {
   var game = game_after(:easy, 75, "4353105")
   board = set_up([1, 2, 8, 1, 1, 0, 10, 9, 7, 0, 0, 0], 0, :toy)
   view = game.view()
   expect view.pits == board.pits and view.child_store == 0 and view.toy_store == 9
-  expect legal_moves(board).all(column => is_careless(board, column))
+  expect legal_moves(board).all(column => allows_large_capture(board, column))
   expect legal_moves(board).map(column => cost(board, column)) == [2, 2, 4]
   expect toy_move(edit game).from == 7
 }
@@ -272,25 +276,38 @@ test "the easy level doesn't give a large capture away for a draw" {
   expect toy_move(edit game).from is 6 | 7
 }
 
-test "where a capture can end the game, the easy level takes a win, or else gives up least" {
-  var rng = random.new(1), large_draws = 0
-  for luck in 0..60_000 {
-    board = starving_board(edit rng)
-    chosen = choose(board, :easy, u32(luck))
-    if legal_moves(board).any(column => is_winning(board, column)) {
-      expect is_winning(board, chosen)
-      continue
-    }
+// ---- Easy's own captures ----
 
-    for other in legal_moves(board).filter(column => not is_losing(board, column)) {
-      expect not is_losing(board, chosen)
-      if is_careless(board, chosen) {
-        expect is_careless(board, other) and cost(board, chosen) <= cost(board, other)
-      }
-
-      if is_careless(board, other) and endings_after(board, other).has(true) { large_draws += 1 }
-    }
+// Like the beginner, the easy level may pass up a capture for a move that's sure to end the game,
+// or if capturing could end it.
+fn expect_easy_captures(board: Board, luck: u32) {
+  if legal_moves(board).any(
+    column => haul(board, column) > 0
+      and is_safe(board, column)
+      and not endings_after(board, column).has(true)
+  ) {
+    chosen = choose(board, :easy, luck)
+    expect haul(board, chosen) > 0 or not endings_after(board, chosen).has(false)
   }
+}
 
-  expect large_draws >= 100
+test "the easy level never walks past a capture, unless it's unsafe or could end the game" {
+  var rng = random.new(1)
+  for seed in 0..2000 {
+    expect_easy_captures(board_near_end(u32(seed), seed % 60), u32(seed))
+    expect_easy_captures(odd_board(edit rng, :toy), u32(seed))
+    for _ in 0..10 { expect_easy_captures(heaped_board(edit rng), u32(seed)) }
+  }
+}
+
+test "the easy level takes a free capture even if that sows a heap into the child's row" {
+  board = set_up([0, 0, 0, 0, 13, 0, 2, 4, 0, 0, 13, 4], 5, :toy)
+  expect haul(board, 4) == 2 and best_haul(board.after(4)) == 0
+  for luck in 0..200 { expect haul(board, choose(board, :easy, u32(luck))) > 0 }
+}
+
+// A search of boards found none that needs more greed than this one.
+test "the easy level takes a capture even if that also spares the child from sowing a heap" {
+  board = set_up([0, 0, 0, 0, 16, 0, 4, 1, 1, 1, 0, 17], 4, :toy)
+  for luck in 0..200 { expect haul(board, choose(board, :easy, u32(luck))) > 0 }
 }
