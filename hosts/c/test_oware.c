@@ -1,4 +1,4 @@
-// Plays whole games through the C interface, as firmware would.
+// Plays whole games through the C interface, as firmware would. No test depends on another.
 #include <stdio.h>
 #include <stdlib.h>
 #include <string.h>
@@ -7,10 +7,12 @@
 #define EXPECT(condition) \
   do { if (!(condition)) { printf("FAILED at line %d: %s\n", __LINE__, #condition); exit(1); } } while (0)
 
+// Each test starts this again.
+static uint64_t random_state;
+
 static uint32_t random_below(uint32_t limit) {
-  static uint64_t state = 1;
-  state = state * 6364136223846793005u + 1442695040888963407u;
-  return (uint32_t)(state >> 33) % limit;
+  random_state = random_state * 6364136223846793005u + 1442695040888963407u;
+  return (uint32_t)(random_state >> 33) % limit;
 }
 
 // Follows a move as the lights would, and checks that they end up showing the game's board.
@@ -78,10 +80,9 @@ static oware_Move think_and_reply(oware_Game *game, bool is_hurried) {
   return reply.ok;
 }
 
-static int stops_agreed;
-
 // Asks a copy of the game to stop, and checks the answer against the hint, the house rule and the lights.
-static void try_stopping(const oware_Game *game) {
+// Returns whether the toy agreed.
+static bool try_stopping(const oware_Game *game) {
   oware_View before = oware_Game_view(game);
   int rows[2] = {0, 0};
   for (int pit = 0; pit < 12; pit++) rows[pit / 6] += before.pits.data[pit];
@@ -103,16 +104,18 @@ static void try_stopping(const oware_Game *game) {
   if (reason >= 0) {
     EXPECT(answer.kind == oware_U8Array12OrNoStop_failed && answer.failed == reason);
     EXPECT(memcmp(view.pits.data, before.pits.data, 12) == 0);
-    return;
+    return false;
   }
 
   EXPECT(answer.kind == oware_U8Array12OrNoStop_ok && memcmp(answer.ok.data, before.pits.data, 12) == 0);
   EXPECT(view.child_store == before.child_store + rows[0] && view.toy_store == before.toy_store + rows[1]);
   EXPECT(view.ending.is_some && view.ending.value == oware_Ending_agreed);
-  stops_agreed++;
+  return true;
 }
 
-static void play_game(oware_Level level, oware_Player first, uint32_t luck) {
+// Returns at how many points the toy would have agreed to stop.
+static int play_game(oware_Level level, oware_Player first, uint32_t luck) {
+  int stops_agreed = 0;
   oware_Game game;
   oware_Game_new(level, first, luck, &game);
   oware_View lights = oware_Game_view(&game);
@@ -121,11 +124,21 @@ static void play_game(oware_Level level, oware_Player first, uint32_t luck) {
     if (lights.turn == oware_Player_toy) move = think_and_reply(&game, random_below(2));
     else move = random_below(2) ? press_buttons(&game, &lights) : play_hint(&game);
     follow(&lights, move, &game);
-    try_stopping(&game);
+    stops_agreed += try_stopping(&game);
   }
 
   EXPECT(lights.child_store + lights.toy_store == 48);
   EXPECT(!lights.toy_will_win || lights.toy_store > 24);
+  return stops_agreed;
+}
+
+static void test_whole_games(void) {
+  int stops_agreed = 0;
+  for (oware_Level level = oware_Level_beginner; level <= oware_Level_hardest; level++) {
+    for (uint32_t luck = 0; luck < 40; luck++) stops_agreed += play_game(level, luck % 2, luck);
+  }
+
+  EXPECT(stops_agreed > 0);
 }
 
 // Thinks until it's done, within README.md's limits, and plays the hint or the reply.
@@ -159,21 +172,35 @@ static void play_in_used_memory(oware_Level level) {
   EXPECT(oware_Game_view(&used).ending.is_some);
 }
 
-// Returns how many games are won by a child who only follows hints.
+static void test_used_memory(void) {
+  for (oware_Level level = oware_Level_beginner; level <= oware_Level_hardest; level++) play_in_used_memory(level);
+}
+
+// Returns a finished game, in which the child only followed hints.
+static oware_Game game_by_hints(oware_Level level, uint32_t luck) {
+  oware_Game game;
+  oware_Game_new(level, luck % 2, luck, &game);
+  while (!oware_Game_view(&game).ending.is_some) play_best(&game, level);
+  return game;
+}
+
 static uint32_t wins_by_hints(oware_Level level, uint32_t games) {
   uint32_t wins = 0;
   for (uint32_t luck = 0; luck < games; luck++) {
-    oware_Game game;
-    oware_Game_new(level, luck % 2, luck, &game);
-    while (!oware_Game_view(&game).ending.is_some) play_best(&game, level);
+    oware_Game game = game_by_hints(level, luck);
     if (oware_Game_view(&game).child_store > 24) wins++;
   }
 
   return wins;
 }
 
-// Returns a hash of every move of two games on each level, by a child who only follows hints.
-static uint32_t hash_of_games(void) {
+static void test_strength_of_hints(void) {
+  EXPECT(wins_by_hints(oware_Level_medium, 40) >= 38);
+  EXPECT(wins_by_hints(oware_Level_hardest, 40) <= 4);
+}
+
+// Hashes every move of two games on each level, by a child who only follows hints.
+static void test_play_is_unchanged(void) {
   uint32_t hash = 0;
   for (uint32_t luck = 0; luck < 8; luck++) {
     oware_Game game;
@@ -181,13 +208,12 @@ static uint32_t hash_of_games(void) {
     while (!oware_Game_view(&game).ending.is_some) hash = hash * 31 + play_best(&game, luck / 2).from;
   }
 
-  return hash;
+  // This came from the library before games could be stopped. Only a change to how it plays may alter it.
+  EXPECT(hash == 1016632138u);
 }
 
-static oware_U8Array30 slots[2];
-
 // Saves a game, and resumes from each point where the power could cut that write.
-static void save_with_cuts(const oware_Game *game) {
+static void save_with_cuts(const oware_Game *game, oware_U8Array30 slots[2]) {
   oware_GameOrNoGame before = oware_Game_resume(&slots[0], &slots[1]);
   oware_WriteOrNone write = oware_Game_save(game, &slots[0], &slots[1]);
   if (!write.is_some) return;
@@ -202,21 +228,21 @@ static void save_with_cuts(const oware_Game *game) {
   EXPECT(!oware_Game_save(game, &slots[0], &slots[1]).is_some);
 }
 
-static oware_Game resume(void) {
+static oware_Game resume(const oware_U8Array30 slots[2]) {
   oware_GameOrNoGame resumed = oware_Game_resume(&slots[0], &slots[1]);
   EXPECT(resumed.kind == oware_GameOrNoGame_ok);
   return resumed.ok;
 }
 
 // Switches one toy off before every move, partway through its thinking, and leaves another on.
-static void play_with_power_cuts(oware_Level level, uint32_t luck) {
+static void play_with_power_cuts(oware_Level level, uint32_t luck, oware_U8Array30 slots[2]) {
   oware_Game steady, cut;
   oware_Game_new(level, luck % 2, luck, &steady);
   oware_Game_new(level, luck % 2, luck, &cut);
   for (;;) {
     oware_Game_think(&cut, random_below(20000));
-    save_with_cuts(&cut);
-    cut = resume();
+    save_with_cuts(&cut, slots);
+    cut = resume(slots);
 
     oware_View expected = oware_Game_view(&steady), view = oware_Game_view(&cut);
     EXPECT(memcmp(view.pits.data, expected.pits.data, 12) == 0 && view.turn == expected.turn);
@@ -233,6 +259,12 @@ static void play_with_power_cuts(oware_Level level, uint32_t luck) {
   }
 }
 
+// The games share their slots, as on a real toy, so each is saved over the one before.
+static void test_power_cuts(void) {
+  oware_U8Array30 slots[2] = {0};
+  for (uint32_t luck = 0; luck < 16; luck++) play_with_power_cuts(luck / 4, luck, slots);
+}
+
 // Makes a record's check right, as README.md describes it.
 static void seal(oware_U8Array30 *record) {
   uint32_t check = 0xffffffff;
@@ -245,55 +277,82 @@ static void seal(oware_U8Array30 *record) {
   record->data[29] = record->data[0];
 }
 
-static void expect_no_game(oware_NoGame reason) {
+// These have no check yet. In the first, the child has just opened on hardest. In the second, on
+// medium, the child may just ask to stop.
+static const oware_U8Array30 opening_record =
+  {{0, 1, 3, 1, 7, 0, 0, 0, 4, 4, 0, 5, 5, 5, 5, 4, 4, 4, 4, 4, 0, 0, 1, 255, 255}};
+static const oware_U8Array30 stoppable_record =
+  {{0, 1, 2, 0, 7, 0, 0, 0, 0, 5, 1, 0, 1, 3, 0, 1, 0, 0, 0, 1, 20, 16, 20, 255, 255}};
+
+// Seals a record in the first slot, and erases the second.
+static void fill_slots(oware_U8Array30 slots[2], oware_U8Array30 record) {
+  slots[0] = record;
+  seal(&slots[0]);
+  memset(&slots[1], 0xff, sizeof slots[1]);
+}
+
+static void expect_no_game(const oware_U8Array30 slots[2], oware_NoGame reason) {
   oware_GameOrNoGame resumed = oware_Game_resume(&slots[0], &slots[1]);
   EXPECT(resumed.kind == oware_GameOrNoGame_failed && resumed.failed == reason);
 }
 
-static void resume_handmade_records(void) {
+static void test_handmade_records(void) {
+  oware_U8Array30 slots[2];
   memset(&slots[0], 0, sizeof slots[0]);
   memset(&slots[1], 0xff, sizeof slots[1]);
-  expect_no_game(oware_NoGame_nothing_saved);
+  expect_no_game(slots, oware_NoGame_nothing_saved);
 
-  slots[0] = (oware_U8Array30){{0, 1, 3, 1, 7, 0, 0, 0, 4, 4, 0, 5, 5, 5, 5, 4, 4, 4, 4, 4, 0, 0, 1, 255, 255}};
-  expect_no_game(oware_NoGame_damaged);
+  slots[0] = opening_record;
+  expect_no_game(slots, oware_NoGame_damaged);
   seal(&slots[0]);
-  oware_Game game = resume();
+  oware_Game game = resume(slots);
   EXPECT(play_best(&game, oware_Level_hardest).from == 7);
 
   slots[0].data[8] = 5;
   seal(&slots[0]);
-  expect_no_game(oware_NoGame_damaged);
+  expect_no_game(slots, oware_NoGame_damaged);
+}
 
-  // The longest win that can be forged keeps the toy thinking, but only for each slice's budget.
-  slots[0].data[8] = 4;
-  slots[0].data[24] = 32;
-  seal(&slots[0]);
-  game = resume();
+// Returns a game that has just begun, with the longest win that can be forged.
+static oware_Game game_with_forged_win(void) {
+  oware_U8Array30 slots[2], record = opening_record;
+  record.data[24] = 32;
+  fill_slots(slots, record);
+  return resume(slots);
+}
+
+// It keeps the toy thinking, but only for each slice's budget.
+static void test_forged_win(void) {
+  oware_Game game = game_with_forged_win();
   oware_Thought thought = oware_Game_think(&game, 1000000);
   EXPECT(thought.steps == 1000000 && thought.progress == oware_Progress_no_move);
   EXPECT(!oware_Game_view(&game).toy_will_win);
 }
 
-// Stops a saved game, and checks the record against README.md's table.
-static void stop_and_save(void) {
-  slots[0] = (oware_U8Array30){{0, 1, 2, 0, 7, 0, 0, 0, 0, 5, 1, 0, 1, 3, 0, 1, 0, 0, 0, 1, 20, 16, 20, 255, 255}};
-  seal(&slots[0]);
-  memset(&slots[1], 0xff, sizeof slots[1]);
-  oware_Game game = resume();
+// Puts a game in the slots, and returns it once it has been resumed and stopped.
+static oware_Game stopped_game(oware_U8Array30 slots[2]) {
+  fill_slots(slots, stoppable_record);
+  oware_Game game = resume(slots);
   EXPECT(oware_Game_stop(&game).kind == oware_U8Array12OrNoStop_ok);
-  save_with_cuts(&game);
+  return game;
+}
+
+// Checks a stopped game's record against README.md's table.
+static void test_stopped_record(void) {
+  oware_U8Array30 slots[2];
+  oware_Game game = stopped_game(slots);
+  save_with_cuts(&game, slots);
 
   oware_U8Array30 expected = {{1, 1, 2, 0, 7, [20] = 30, 18, 20, 3, 255}};
   seal(&expected);
   EXPECT(memcmp(&slots[1], &expected, sizeof expected) == 0);
 }
 
-// Sets each byte of the newest record to every value, with a right check, and plays what's accepted.
-static void resume_forged_records(void) {
-  oware_Game game = resume();
+// Sets each byte of a game's record to every value, with a right check, and plays what's accepted.
+static void resume_forged_records(oware_Game original) {
+  oware_U8Array30 slots[2];
   memset(slots, 0xff, sizeof slots);
-  const oware_U8Array30 record = oware_Game_save(&game, &slots[0], &slots[1]).value.record;
+  const oware_U8Array30 record = oware_Game_save(&original, &slots[0], &slots[1]).value.record;
   for (int change = 0; change < 25 * 256; change++) {
     slots[0] = record;
     slots[0].data[change / 256] = (uint8_t)change;
@@ -301,7 +360,7 @@ static void resume_forged_records(void) {
     oware_GameOrNoGame resumed = oware_Game_resume(&slots[0], &slots[1]);
     if (resumed.kind != oware_GameOrNoGame_ok) continue;
 
-    game = resumed.ok;
+    oware_Game game = resumed.ok;
     oware_View lights = oware_Game_view(&game);
     while (!lights.ending.is_some) {
       if (lights.turn == oware_Player_child) follow(&lights, press_buttons(&game, &lights), &game);
@@ -315,27 +374,28 @@ static void resume_forged_records(void) {
   }
 }
 
+static void test_forged_records(void) {
+  oware_U8Array30 slots[2];
+  resume_forged_records(game_by_hints(oware_Level_hardest, 15));
+  resume_forged_records(game_with_forged_win());
+  resume_forged_records(stopped_game(slots));
+}
+
+static void test_size_of_game(void) { EXPECT(sizeof(oware_Game) <= 1100); }
+
+// The last name that's printed is that of the test that failed.
+#define RUN(test) do { puts(#test); fflush(stdout); random_state = 1; test(); } while (0)
+
 int main(void) {
-  EXPECT(sizeof(oware_Game) <= 1100);
-  for (oware_Level level = oware_Level_beginner; level <= oware_Level_hardest; level++) {
-    for (uint32_t luck = 0; luck < 40; luck++) play_game(level, luck % 2, luck);
-    play_in_used_memory(level);
-  }
-
-  EXPECT(stops_agreed > 0);
-
-  for (uint32_t luck = 0; luck < 16; luck++) play_with_power_cuts(luck / 4, luck);
-  resume_forged_records();  // From a finished game.
-  resume_handmade_records();
-  resume_forged_records();  // From a game that has just begun.
-  stop_and_save();
-  resume_forged_records();  // From a game that was stopped.
-
-  EXPECT(wins_by_hints(oware_Level_medium, 40) >= 38);
-  EXPECT(wins_by_hints(oware_Level_hardest, 40) <= 4);
-
-  // This came from the library before games could be stopped. Only a change to how it plays may alter it.
-  EXPECT(hash_of_games() == 1016632138u);
-
+  RUN(test_whole_games);
+  RUN(test_used_memory);
+  RUN(test_strength_of_hints);
+  RUN(test_play_is_unchanged);
+  RUN(test_power_cuts);
+  RUN(test_handmade_records);
+  RUN(test_forged_win);
+  RUN(test_stopped_record);
+  RUN(test_forged_records);
+  RUN(test_size_of_game);
   puts("The C tests passed.");
 }
