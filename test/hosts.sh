@@ -5,7 +5,8 @@
 # first command that does. To run only some, give their names as arguments.
 set -eu
 
-out=$PWD/tmp/hosts
+project=$PWD
+out=$project/tmp/hosts
 PATH=$out:$PATH
 
 # ---- Helpers ----
@@ -82,6 +83,29 @@ check_library_needs_no_heap() {
 }
 
 check_c_interface() { test_oware; }
+
+# ---- README.md's examples ----
+
+# Takes a language and a number, and prints that one of README.md's blocks in that language.
+readme_block() {
+  awk -v start="\`\`\`$1" -v wanted="$2" \
+    '/^```/ { is_inside = $0 == start && ++count == wanted; next } is_inside' "$project/README.md"
+}
+
+check_readme_game() {
+  mkdir out
+  ln -s "$out/toy" out/toy
+  readme_block sh 1 | tail -n 1 | sh > shown.txt
+  test -s shown.txt
+  readme_block text 1 | cmp - shown.txt
+}
+
+check_readme_firmware() {
+  readme_block c 1 > example.c
+  compile example example.c
+  example > shown.txt
+  readme_block text 2 | cmp - shown.txt
+}
 
 # ---- Playing ----
 
