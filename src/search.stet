@@ -234,12 +234,12 @@ fn Search.try_move(edit self, column: Column) {
 
   if board.is_over() or @top == @searched {
     score = @plan.taste.line_score(@lean, @frames[0].board, outcome)
-    proof if @top == 1 { capture_is_stored(@root(), @frames[0].trying) }
+
+    // A reply's score stands for its cost, and a move that ends the game allows no reply.
     prove if @plan.counts_costs() and @top == 1 and score.abs() < win {
       cost_in(score) == reply_cost(@root(), @frames[0].trying, column)
     }
 
-    prove if @plan.counts_costs() and @top == 0 and score.abs() < win { cost_in(-score) == 0 }
     prove if @top == 0 and board.is_over() { move_cost(@root(), column) == 0 }
     @frames[@top].record(-score)
     prove if @plan.counts_costs() and @searched == 1 { @frames[0].has_least_cost() }

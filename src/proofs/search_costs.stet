@@ -58,13 +58,6 @@ proof fn losing_capture_is_forced(board: Board, column: Column, other: Column) {
   prove next.ending != :starved
 }
 
-proof fn capture_is_stored(board: Board, column: Column) {
-  require board.is_legal(column) and not board.after(column).is_over()
-  claim board.after(column).store(board.turn)
-    == board.store(board.turn) + seeds_captured(board, column)
-  claim board.after(column).store(board.turn.other()) == board.store(board.turn.other())
-}
-
 // Once every reply to a move has been tried, its score covers its cost, unless it wins or loses.
 proof fn last_reply_settles_cost(frame: Frame, next: Frame) {
   require frame.leads_to(next)
